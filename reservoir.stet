@@ -1,0 +1,3 @@
+// Finds how much water a reservoir can promise each year.
+
+pub module
