@@ -6,6 +6,7 @@ pub module
 must not panic
 
 import ./src/demand
+import ./src/evaporation
 import ./src/record
 import ./src/refusal
 

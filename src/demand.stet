@@ -45,6 +45,7 @@ pub proof fn year_covers_the_draw(season: Season, draw: Volume) {
 
 proof fn months_cover_their_shares(season: Season, draw: Volume, count: Int) {
   require 0 <= count <= 12
+
   spec asked = range_list(0, count).sum(month => season.demand(draw, month))
   spec due = draw * season.shares[..count].sum()
   claim due <= asked * season.total <= due + count * (season.total - 1)

@@ -1,6 +1,6 @@
 // The reasons why a call is refused.
 
-import ./units { max_volume }
+import ./units { max_area, max_evaporation, max_volume }
 
 // Why a call was refused. A case's number is an index into the array that's at fault.
 pub type Refusal =
@@ -16,6 +16,14 @@ pub type Refusal =
   | bad_share(Int)
   // Every demand share is 0.
   | no_demand
+  // The area table is empty, or its first row isn't for a volume of 0.
+  | no_empty_row
+  // This row of the area table has a volume or an area that's out of range.
+  | bad_area_row(Int)
+  // This row has no more volume than the row before it, or has less area.
+  | area_out_of_order(Int)
+  // This month's evaporation isn't from 0 to max_evaporation.
+  | bad_evaporation(Int)
 
 // Describes a refusal in English.
 export fn Refusal.message(self) -> Text {
@@ -26,5 +34,11 @@ export fn Refusal.message(self) -> Text {
     :bad_inflow(at) => "record[{at}] has an inflow that's missing or isn't from 0 to {max_volume}"
     :bad_share(at) => "shares[{at}] isn't from 0 to {max_volume}"
     :no_demand => "every demand share is 0"
+    :no_empty_row => "the area table doesn't begin at a volume of 0"
+    :bad_area_row(at) =>
+      "areas[{at}] needs a volume from 0 to {max_volume} and an area from 0 to {max_area}"
+    :area_out_of_order(at) =>
+      "areas[{at}] needs more volume than the row before it, and no less area"
+    :bad_evaporation(at) => "evaporation[{at}] isn't from 0 to {max_evaporation}"
   }
 }

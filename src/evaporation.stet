@@ -1,0 +1,110 @@
+// Works out what a month's evaporation takes from storage.
+
+part proofs/evaporation
+
+import ./refusal { Refusal }
+import ./surface { Surface }
+import ./units { Depth, Volume, max_area, max_evaporation, max_volume }
+
+// A millimetre over a square metre is a litre.
+type Litres = Int where 0 <= it <= max_area * max_evaporation
+const litres_per_cubic_metre = 1000
+
+// The storage that's left after evaporation. It's negative if the loss runs into the month's
+// inflow.
+type Remainder = Int where -max_volume <= it <= max_volume
+
+// What evaporates at one row of the area table.
+data Point {
+  volume: Volume,
+  litres: Litres,
+  // The most that's left of this row's volume, or of any lower row's.
+  most_left: Remainder,
+}
+
+// The losses of one calendar month.
+pub type Evaporation { points: List<Point> }
+  claim @points.size > 0 and @points[0].volume == 0
+  claim are_in_order(@points)
+
+spec fn are_in_order(points: [Point]) -> Bool {
+  every upper, point in points {
+    point.volume - to_volume(point.litres) <= point.most_left <= point.volume
+      and every lower in 0..upper {
+        points[lower].volume < point.volume
+          and points[lower].litres <= point.litres
+          and points[lower].most_left <= point.most_left
+      }
+  }
+}
+
+// Rounds up, so that rounding never flatters a yield.
+fn to_volume(litres: Litres) -> Volume { litres.ceil_div(litres_per_cubic_metre) }
+
+pub fn Evaporation.new(surface: Surface, depth: Depth) -> Evaporation {
+  var points = List<Point>(), most_left: Remainder = -max_volume
+  for at, level in surface.levels {
+    invariant points.size == at and are_in_order(points)
+    invariant most_left <= if at == 0 { -max_volume } else { points[at - 1].volume }
+    invariant every i, point in points {
+      point.volume == surface.levels[i].volume
+        and point.litres == surface.levels[i].area * depth
+        and point.most_left <= most_left
+    }
+
+    litres = level.area * depth
+    most_left = max(most_left, level.volume - to_volume(litres))
+    points.push(Point { volume: level.volume, litres, most_left })
+  }
+
+  Evaporation { points }
+}
+
+// Returns each calendar month's losses, given its evaporation in millimetres.
+pub fn read_evaporation(surface: Surface, depths: [Int; 12]) -> List<Evaporation> fails Refusal {
+  claim succeeds == are_valid_depths(depths)
+  claim if succeeds { result.size == 12 }
+
+  var months = List<Evaporation>()
+  for at, depth in depths {
+    months.push(Evaporation(surface, Depth.of(depth) else fail :bad_evaporation(at)))
+  }
+
+  months
+}
+
+pub spec fn are_valid_depths(depths: [Int; 12]) -> Bool {
+  depths.all(depth => 0 <= depth <= max_evaporation)
+}
+
+// Returns the month's depth of evaporation times the surface area at this storage.
+//
+// A shallow shelf can dry up before the month is over, and then stops losing water. So the loss
+// never leaves less than a smaller storage would be left with.
+pub fn Evaporation.loss(self, storage: Volume) -> Volume {
+  at = @point_below(storage)
+  below = @points[at]
+  litres = if @points.get(at + 1) is some(above) {
+    litres_between(below, above, storage)
+  } else {
+    below.litres
+  }
+
+  min(to_volume(litres), storage - below.most_left)
+}
+
+// Returns the index of the last point whose volume is no more than `storage`.
+fn Evaporation.point_below(self, storage: Volume) -> Int {
+  claim 0 <= result < @points.size and @points[result].volume <= storage
+  claim result + 1 == @points.size or storage < @points[result + 1].volume
+
+  @points.partition_point(point => point.volume <= storage) - 1
+}
+
+fn litres_between(below: Point, above: Point, storage: Volume) -> Litres {
+  require below.volume <= storage < above.volume, below.litres <= above.litres
+
+  rise = above.litres - below.litres
+  below.litres
+    + (rise.mul_div(storage - below.volume, above.volume - below.volume, :ceiling) else never)
+}

@@ -1,0 +1,65 @@
+// Checks the table that relates a reservoir's volume to its surface area.
+
+import ./refusal { Refusal }
+import ./units { Area, Volume, max_area, max_volume }
+
+// One row of the area table. Between rows, the area lies on a straight line.
+pub data AreaRow {
+  // Cubic metres in storage.
+  volume: Int,
+  // Square metres of water surface.
+  area: Int,
+}
+
+// A row that has been checked.
+pub data Level { volume: Volume, area: Area }
+
+pub type Surface { pub readonly levels: List<Level> }
+  claim @levels.size > 0 and @levels[0].volume == 0
+  claim is_rising(@levels)
+
+spec fn is_rising(levels: [Level]) -> Bool {
+  every upper in 0..levels.size {
+    every lower in 0..upper {
+      levels[lower].volume < levels[upper].volume and levels[lower].area <= levels[upper].area
+    }
+  }
+}
+
+pub spec fn is_valid_table(rows: [AreaRow]) -> Bool {
+  rows.size > 0 and rows[0].volume == 0 and every at, row in rows {
+    0 <= row.volume <= max_volume
+      and 0 <= row.area <= max_area
+      and (at == 0 or (rows[at - 1].volume < row.volume and rows[at - 1].area <= row.area))
+  }
+}
+
+pub fn read_surface(rows: [AreaRow]) -> Surface fails Refusal {
+  claim succeeds == is_valid_table(rows)
+  claim if succeeds { result.top() == rows[rows.size - 1].volume }
+
+  if rows.first()?.volume != 0 { fail :no_empty_row }
+
+  var levels = List<Level>()
+  for at, row in rows {
+    invariant levels.size == at and is_rising(levels)
+    invariant every i in 0..at {
+      levels[i].volume == rows[i].volume and levels[i].area == rows[i].area
+    }
+
+    invariant at == 0 or is_valid_table(rows[..at])
+
+    volume = Volume.of(row.volume) else fail :bad_area_row(at)
+    area = Area.of(row.area) else fail :bad_area_row(at)
+    if levels.last() is some(below) and (volume <= below.volume or area < below.area) {
+      fail :area_out_of_order(at)
+    }
+
+    levels.push(Level { volume, area })
+  }
+
+  Surface { levels }
+}
+
+// Returns the largest volume that the table covers.
+pub fn Surface.top(self) -> Volume { @levels[@levels.size - 1].volume }
