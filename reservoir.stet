@@ -5,6 +5,7 @@ pub module
 // A panic would abort the planners' program, so each bad number has to become a Refusal.
 must not panic
 
+import ./src/balance
 import ./src/demand
 import ./src/evaporation
 import ./src/record
