@@ -2,7 +2,8 @@
 
 import ./units { max_area, max_evaporation, max_volume }
 
-// Why a call was refused. A case's number is an index into the array that's at fault.
+// Why a call was refused. A case's number is an index into the array that's at fault, and is
+// 0 if the call takes just one.
 pub type Refusal =
   // The record has no months.
   | empty_record
@@ -24,6 +25,14 @@ pub type Refusal =
   | area_out_of_order(Int)
   // This month's evaporation isn't from 0 to max_evaporation.
   | bad_evaporation(Int)
+  // This storage's capacity is negative, or is beyond the area table's last row.
+  | bad_capacity(Int)
+  // This storage's initial volume isn't from 0 to its capacity.
+  | bad_initial(Int)
+  // The draw isn't from 0 to max_volume.
+  | bad_draw
+  // The array to fill doesn't have exactly one entry for each result.
+  | wrong_size
 
 // Describes a refusal in English.
 export fn Refusal.message(self) -> Text {
@@ -40,5 +49,9 @@ export fn Refusal.message(self) -> Text {
     :area_out_of_order(at) =>
       "areas[{at}] needs more volume than the row before it, and no less area"
     :bad_evaporation(at) => "evaporation[{at}] isn't from 0 to {max_evaporation}"
+    :bad_capacity(at) => "storage {at} has a capacity that the area table doesn't cover"
+    :bad_initial(at) => "storage {at} has an initial volume that isn't from 0 to its capacity"
+    :bad_draw => "the draw isn't from 0 to {max_volume}"
+    :wrong_size => "the array to fill doesn't have exactly one entry for each result"
   }
 }

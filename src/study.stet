@@ -1,0 +1,117 @@
+// Holds a site's checked inputs, and runs its record month by month.
+
+import ./balance { Balance, balance }
+import ./demand { Season, are_valid_shares, read_season }
+import ./evaporation { Evaporation, are_valid_depths, read_evaporation }
+import ./record { Inflow, Month, is_complete, is_copy_of, read_record }
+import ./refusal { Refusal }
+import ./surface { AreaRow, is_valid_table, read_surface }
+import ./units { Volume }
+
+// What's known about a site.
+pub data Inputs {
+  // Every month's inflow, oldest first.
+  record: [Inflow],
+  // Each month's share of a year's demand, from January. Any scale will do, such as percentages.
+  shares: [Int; 12],
+  // Each month's evaporation in millimetres, from January.
+  evaporation: [Int; 12],
+  // The surface area at each volume, from empty to at least the largest capacity of interest.
+  areas: [AreaRow],
+}
+
+// A size of reservoir to try, in cubic metres.
+pub data Storage {
+  capacity: Int,
+  // What it holds when the record begins. Most studies begin full.
+  initial: Int,
+}
+
+// A Storage that has been checked.
+pub data Dam { capacity: Volume, initial: Volume } where initial <= capacity
+
+// A checked copy of a site's inputs. Nothing changes it, so threads may share one.
+pub type Study {
+  pub readonly months: List<Month>,
+  pub readonly season: Season,
+  pub readonly evaporation: List<Evaporation>,
+  pub readonly max_capacity: Volume,
+}
+  claim @months.size > 0 and @evaporation.size == 12
+
+// Checks a site's inputs, and copies them.
+export fn Study.new(inputs: Inputs) -> Study fails Refusal {
+  claim succeeds
+    == (is_complete(inputs.record)
+      and are_valid_shares(inputs.shares)
+      and is_valid_table(inputs.areas)
+      and are_valid_depths(inputs.evaporation))
+  claim if succeeds { is_copy_of(result.months, inputs.record) }
+  claim if succeeds {
+    every month in 0..12 { result.season.shares[month] == inputs.shares[month] }
+  }
+
+  claim if succeeds {
+    result.max_capacity == inputs.areas[inputs.areas.size - 1].volume
+  }
+
+  months = read_record(inputs.record)
+  season = read_season(inputs.shares)
+  surface = read_surface(inputs.areas)
+  evaporation = read_evaporation(surface, inputs.evaporation)
+  Study { months, season, evaporation, max_capacity: surface.top() }
+}
+
+pub spec fn Study.allows(self, storage: Storage) -> Bool {
+  0 <= storage.initial <= storage.capacity <= @max_capacity
+}
+
+// Checks a storage. `at` is its index, for the refusal.
+pub fn Study.read_storage(self, storage: Storage, at: Int) -> Dam fails Refusal {
+  claim succeeds == @allows(storage)
+  claim if succeeds {
+    result.capacity == storage.capacity and result.initial == storage.initial
+  }
+
+  if not 0 <= storage.capacity <= @max_capacity { fail :bad_capacity(at) }
+  if not 0 <= storage.initial <= storage.capacity { fail :bad_initial(at) }
+  Dam { capacity: storage.capacity, initial: storage.initial }
+}
+
+// Balances one month of the record, from the storage `start`.
+pub fn Study.run_month(self, dam: Dam, draw: Volume, month: Month, start: Volume) -> Balance {
+  require start <= dam.capacity
+
+  loss = @evaporation[month.calendar].loss(start)
+  balance(dam.capacity, start, month.inflow, loss, @season.demand(draw, month.calendar))
+}
+
+// The storage once the record's first `count` months have been run.
+pub spec fn Study.storage_after(self, dam: Dam, draw: Volume, count: Int) -> Int {
+  claim 0 <= result <= dam.capacity
+
+  if not 0 < count <= @months.size { return dam.initial }
+  @run_month(dam, draw, @months[count - 1], @storage_after(dam, draw, count - 1)).end
+}
+
+// The balance of the month at index `at`, when the record is run from its beginning.
+pub spec fn Study.replayed(self, dam: Dam, draw: Volume, at: Int) -> Balance {
+  require 0 <= at < @months.size
+
+  @run_month(dam, draw, @months[at], @storage_after(dam, draw, at))
+}
+
+// Runs the whole record, and writes each month's balance.
+pub fn Study.replay(self, dam: Dam, draw: Volume, edit trace: [Balance]) {
+  require trace.size == @months.size
+  claim every at, month in trace { month == @replayed(dam, draw, at) }
+
+  var storage = dam.initial
+  for at, month in @months {
+    invariant storage == @storage_after(dam, draw, at)
+    invariant every done in 0..at { trace[done] == @replayed(dam, draw, done) }
+
+    trace[at] = @run_month(dam, draw, month, storage)
+    storage = trace[at].end
+  }
+}

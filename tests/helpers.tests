@@ -1,0 +1,43 @@
+// Small sites that the tests share.
+
+import /reservoir
+import /src/balance { Balance }
+import /src/record { Inflow }
+import /src/study { Inputs, Storage, Study }
+import /src/surface { AreaRow }
+
+// A site as a test describes it. By default demand is even, and nothing evaporates.
+pub data Site {
+  inflows: List<Int>,
+  first_month: Int = 1,
+  shares: [Int; 12] = [1; 12],
+  evaporation: [Int; 12] = [0; 12],
+  areas: List<AreaRow> = [AreaRow { volume: 0, area: 0 }, AreaRow { volume: 1000, area: 1000 }],
+}
+
+pub fn Site.study(self) -> Study {
+  record = List.filled_by(@inflows.size, at => {
+    elapsed = @first_month - 1 + at
+    Inflow { year: 2000 + elapsed / 12, month: elapsed % 12 + 1, volume: @inflows[at] }
+  })
+
+  Study(Inputs { record, shares: @shares, evaporation: @evaporation, areas: @areas })
+}
+
+pub fn Site.trace(self, storage: Storage, draw: Int) -> List<Balance> {
+  var months = List.filled(@inflows.size, blank_balance)
+  reservoir.fill_trace(@study(), storage, draw, edit months)
+  months
+}
+
+pub fn full(capacity: Int) -> Storage { Storage { capacity, initial: capacity } }
+
+pub const blank_balance = Balance {
+  start: -1,
+  inflow: -1,
+  demand: -1,
+  supply: -1,
+  evaporation: -1,
+  spill: -1,
+  end: -1,
+}
