@@ -5,6 +5,7 @@ must not panic
 
 import ./src/balance { Balance }
 import ./src/refusal { Refusal }
+import ./src/search
 import ./src/study { Storage, Study }
 import ./src/units { Volume, max_volume }
 

@@ -36,6 +36,13 @@ pub fn Season.demand(self, draw: Volume, month: CalendarMonth) -> Volume {
   draw.mul_div(@shares[month], @total, :ceiling) else never
 }
 
+pub proof fn more_draw_asks_more(season: Season, less: Volume, more: Volume, month: CalendarMonth) {
+  require less <= more
+  claim season.demand(less, month) <= season.demand(more, month)
+
+  mul_monotonic(less, more, season.shares[month])
+}
+
 // A year's demands cover the draw that was promised, and overshoot it by less than 12.
 pub proof fn year_covers_the_draw(season: Season, draw: Volume) {
   claim draw <= range_list(0, 12).sum(month => season.demand(draw, month)) < draw + 12

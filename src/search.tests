@@ -1,0 +1,32 @@
+import /tests/helpers { Site }
+import ./surface { AreaRow }
+
+// Returns the largest draw and its short months, for a reservoir that begins full.
+fn search(site: Site, capacity: Volume, allowed: Size) -> (Int, Int)? {
+  best = try largest_draw(site.study(), Dam { capacity, initial: capacity }, allowed)
+  (best.draw, best.short_months)
+}
+
+const dry_spell = Site { inflows: [90, 10, 0, 20, 90, 90] }
+
+test "the firm yield spreads the storage over the dry spell" {
+  expect search(dry_spell, 0, 0) == (0, 0)
+  expect search(dry_spell, 30, 0) == (20 * 12, 0)
+  expect search(dry_spell, 90, 0) == (40 * 12, 0)
+}
+
+test "each short month that's allowed buys a larger draw" {
+  expect search(dry_spell, 90, 1) == (50 * 12, 1)
+  expect search(dry_spell, 90, 2) == (90 * 12, 2)
+}
+
+test "evaporation comes out of the yield" {
+  areas = [AreaRow { volume: 0, area: 50 }, AreaRow { volume: 90, area: 50 }]
+  expect search(Site { ..dry_spell, areas, evaporation: [100; 12] }, 90, 0) == (35 * 12, 0)
+}
+
+test "there's no largest draw if every month with a demand may be short" {
+  site = Site { ..dry_spell, shares: [1, 1, 0, 0, 0, 0, 0, 0, 0, 0, 0, 0] }
+  expect search(site, 90, 1) == (180 * 2, 1)
+  expect search(site, 90, 2) is none
+}
