@@ -5,9 +5,31 @@ must not panic
 
 import ./src/balance { Balance }
 import ./src/refusal { Refusal }
-import ./src/search
+import ./src/reliability { Reliability }
+import ./src/search { shortages, trace_shows_shortages }
 import ./src/study { Storage, Study }
 import ./src/units { Volume, max_volume }
+import ./src/yields { Yield, can_tabulate, is_table, tabulate }
+
+// Finds the yield of each storage at each target. `table` needs one entry for each pair, and gets
+// that of storages[s] and targets[t] at index s * targets.size + t.
+export fn fill_yield_table(
+  study: Study,
+  storages: [Storage],
+  targets: [Reliability],
+  edit table: [Yield],
+) fails Refusal {
+  claim terminates
+  claim succeeds
+    == (table.size == storages.size * targets.size and can_tabulate(study, storages, targets))
+  claim if fails { table == old table }
+  claim if succeeds { is_table(table, study, storages, targets) }
+
+  if storages.size.checked_mul(targets.size) != table.size { fail :wrong_size }
+
+  // The caller's table isn't touched until every yield has been found.
+  table.copy_from(tabulate(study, storages, targets))
+}
 
 // Replays the record while `draw` cubic metres are asked for each year. `trace` needs one entry for
 // each month of the record.
@@ -28,8 +50,15 @@ export fn fill_trace(study: Study, storage: Storage, draw: Int, edit trace: [Bal
     }
   }
 
+  // These are the short months that a yield's target is judged by.
+  claim if succeeds {
+    trace.count(month => month.supply < month.demand)
+      == shortages(study, study.dam_for(storage), draw)
+  }
+
   dam = study.read_storage(storage, 0)
   checked_draw = Volume.of(draw) else fail :bad_draw
   if trace.size != study.months.size { fail :wrong_size }
   study.replay(dam, checked_draw, edit trace)
+  proof trace_shows_shortages(study, dam, checked_draw, trace)
 }

@@ -29,6 +29,10 @@ pub type Refusal =
   | bad_capacity(Int)
   // This storage's initial volume isn't from 0 to its capacity.
   | bad_initial(Int)
+  // This reliability target doesn't have 0 < met <= out_of.
+  | bad_target(Int)
+  // This entry of the yield table has no largest draw, since even max_volume meets its target.
+  | unbounded_yield(Int)
   // The draw isn't from 0 to max_volume.
   | bad_draw
   // The array to fill doesn't have exactly one entry for each result.
@@ -49,8 +53,10 @@ export fn Refusal.message(self) -> Text {
     :area_out_of_order(at) =>
       "areas[{at}] needs more volume than the row before it, and no less area"
     :bad_evaporation(at) => "evaporation[{at}] isn't from 0 to {max_evaporation}"
-    :bad_capacity(at) => "storage {at} has a capacity that the area table doesn't cover"
-    :bad_initial(at) => "storage {at} has an initial volume that isn't from 0 to its capacity"
+    :bad_capacity(at) => "storages[{at}] has a capacity that the area table doesn't cover"
+    :bad_initial(at) => "storages[{at}] has an initial volume that isn't from 0 to its capacity"
+    :bad_target(at) => "targets[{at}] doesn't have 0 < met <= out_of"
+    :unbounded_yield(at) => "table[{at}] has a target that even a draw of {max_volume} meets"
     :bad_draw => "the draw isn't from 0 to {max_volume}"
     :wrong_size => "the array to fill doesn't have exactly one entry for each result"
   }

@@ -66,12 +66,16 @@ pub spec fn Study.allows(self, storage: Storage) -> Bool {
   0 <= storage.initial <= storage.capacity <= @max_capacity
 }
 
+pub spec fn Study.dam_for(self, storage: Storage) -> Dam {
+  require @allows(storage)
+
+  Dam { capacity: storage.capacity, initial: storage.initial }
+}
+
 // Checks a storage. `at` is its index, for the refusal.
 pub fn Study.read_storage(self, storage: Storage, at: Int) -> Dam fails Refusal {
   claim succeeds == @allows(storage)
-  claim if succeeds {
-    result.capacity == storage.capacity and result.initial == storage.initial
-  }
+  claim if succeeds { result == @dam_for(storage) }
 
   if not 0 <= storage.capacity <= @max_capacity { fail :bad_capacity(at) }
   if not 0 <= storage.initial <= storage.capacity { fail :bad_initial(at) }

@@ -3,8 +3,10 @@
 import /reservoir
 import /src/balance { Balance }
 import /src/record { Inflow }
+import /src/reliability { Reliability }
 import /src/study { Inputs, Storage, Study }
 import /src/surface { AreaRow }
+import /src/yields { Yield }
 
 // A site as a test describes it. By default demand is even, and nothing evaporates.
 pub data Site {
@@ -30,6 +32,14 @@ pub fn Site.trace(self, storage: Storage, draw: Int) -> List<Balance> {
   months
 }
 
+pub fn Site.yields(self, storages: [Storage], targets: [Reliability]) -> List<Yield> {
+  var table = List.filled(storages.size * targets.size, blank_yield)
+  reservoir.fill_yield_table(@study(), storages, targets, edit table)
+  table
+}
+
+pub fn percent(met: Int) -> Reliability { Reliability { met, out_of: 100 } }
+
 pub fn full(capacity: Int) -> Storage { Storage { capacity, initial: capacity } }
 
 pub const blank_balance = Balance {
@@ -41,3 +51,5 @@ pub const blank_balance = Balance {
   spill: -1,
   end: -1,
 }
+
+pub const blank_yield = Yield { draw: -1, short_months: -1 }

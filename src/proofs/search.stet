@@ -1,5 +1,6 @@
 part of search
 
+import ../balance { Balance }
 import ../demand { more_draw_asks_more }
 import ../evaporation { more_leaves_more }
 
@@ -33,4 +34,16 @@ proof fn no_draw_has_no_shortage(study: Study, dam: Dam, count: Int) {
   claim shortages_in(study, dam, 0, count) == 0
 
   if count > 0 { no_draw_has_no_shortage(study, dam, count - 1) }
+}
+
+// The search counts the same short months that a trace shows.
+pub proof fn trace_shows_shortages(study: Study, dam: Dam, draw: Volume, trace: [Balance]) {
+  require trace.size <= study.months.size
+  require every at, month in trace { month == study.replayed(dam, draw, at) }
+  claim trace.count(month => month.supply < month.demand)
+    == shortages_in(study, dam, draw, trace.size)
+
+  if trace.size > 0 {
+    trace_shows_shortages(study, dam, draw, trace[..trace.size - 1])
+  }
 }

@@ -1,0 +1,87 @@
+// Finds the yield of each storage at each reliability target.
+
+import ./refusal { Refusal }
+import ./reliability { Reliability }
+import ./search { largest_draw, shortages }
+import ./study { Dam, Storage, Study }
+import ./units { Volume, max_volume }
+
+// What one storage can promise at one reliability target.
+pub data Yield {
+  // The most cubic metres a year that can be drawn while meeting the target.
+  draw: Int,
+  // How many of the record's months are short with that draw.
+  short_months: Int,
+}
+
+// Whether replaying the record with this draw meets the target.
+pub spec fn meets(study: Study, dam: Dam, draw: Volume, target: Reliability) -> Bool {
+  target.is_met(shortages(study, dam, draw), study.months.size)
+}
+
+// Whether the entry's draw meets the target, and no larger one does.
+pub spec fn is_yield(entry: Yield, study: Study, dam: Dam, target: Reliability) -> Bool {
+  0 <= entry.draw < max_volume
+    and meets(study, dam, entry.draw, target)
+    and entry.short_months == shortages(study, dam, entry.draw)
+    and every larger in entry.draw + 1..=max_volume { not meets(study, dam, larger, target) }
+}
+
+// Returns none if even max_volume meets the target.
+pub fn find_yield(study: Study, dam: Dam, target: Reliability) -> Yield? {
+  require target.is_valid()
+  claim (result is none) == meets(study, dam, max_volume, target)
+  claim if result is some(entry) { is_yield(entry, study, dam, target) }
+
+  best = try largest_draw(study, dam, target.allowed_shortages(study.months.size))
+  Yield { draw: best.draw, short_months: best.short_months }
+}
+
+// Whether every storage and target is valid, and every pair of them has a largest draw.
+pub spec fn can_tabulate(study: Study, storages: [Storage], targets: [Reliability]) -> Bool {
+  targets.all(target => target.is_valid()) and every storage in storages {
+    study.allows(storage)
+      and every target in targets { not meets(study, study.dam_for(storage), max_volume, target) }
+  }
+}
+
+// Whether the table has a row of yields for each storage, one after another.
+pub spec fn is_table(
+  table: [Yield],
+  study: Study,
+  storages: [Storage],
+  targets: [Reliability],
+) -> Bool {
+  table.size == storages.size * targets.size and every s, storage in storages {
+    study.allows(storage) and every t, target in targets {
+      is_yield(table[s * targets.size + t], study, study.dam_for(storage), target)
+    }
+  }
+}
+
+pub fn tabulate(study: Study, storages: [Storage], targets: [Reliability]) -> List<Yield>
+    fails Refusal {
+  claim succeeds == can_tabulate(study, storages, targets)
+  claim if succeeds { is_table(result, study, storages, targets) }
+
+  if targets.find_where(target => not target.is_valid()) is some(at) { fail :bad_target(at) }
+
+  var table = List<Yield>()
+  for s, storage in storages {
+    invariant can_tabulate(study, storages[..s], targets)
+    invariant is_table(table, study, storages[..s], targets)
+
+    dam = study.read_storage(storage, s)
+    var row = List<Yield>()
+    for t, target in targets {
+      invariant row.size == t
+      invariant every done, entry in row { is_yield(entry, study, dam, targets[done]) }
+
+      row.push(find_yield(study, dam, target) else fail :unbounded_yield(table.size + t))
+    }
+
+    table.append(row)
+  }
+
+  table
+}

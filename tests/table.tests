@@ -1,0 +1,40 @@
+import /reservoir
+import /src/reliability { Reliability }
+import /src/study { Storage }
+import ./helpers { Site, blank_yield, full, percent }
+
+const dry_spell = Site { inflows: [90, 10, 0, 20, 90, 90] }
+
+test "the table has a row for each storage, in the order given" {
+  table = dry_spell.yields([full(90), full(0)], [percent(100), percent(50), percent(80)])
+  expect table.map(entry => entry.draw / 12) == [40, 90, 50, 0, 90, 10]
+  expect table.map(entry => entry.short_months) == [0, 2, 1, 0, 3, 1]
+}
+
+test "a reservoir that begins low promises less" {
+  site = Site { inflows: [10, 10, 90] }
+  table = site.yields([full(60), Storage { capacity: 60, initial: 20 }], [percent(100)])
+  expect table.map(entry => entry.draw / 12) == [40, 20]
+}
+
+test "a table with no storages or no targets is empty" {
+  expect dry_spell.yields([], [percent(100)]) == []
+  expect dry_spell.yields([full(90)], []) == []
+}
+
+test "a bad storage or target is refused by its index" {
+  target = each(percent(0), percent(101), percent(-5), Reliability { met: 0, out_of: 0 })
+  expect dry_spell.yields([full(90)], [percent(100), target]) fails :bad_target(1)
+  expect dry_spell.yields([full(90), full(1001)], [percent(100)]) fails :bad_capacity(1)
+}
+
+test "a refusal leaves the whole table alone" {
+  study = Site { ..dry_spell, shares: [1, 0, 0, 0, 0, 0, 0, 0, 0, 0, 0, 0] }.study()
+  targets = [percent(100), percent(50)]
+  var table = [blank_yield; 2]
+  expect reservoir.fill_yield_table(study, [full(90)], targets, edit table) fails :unbounded_yield(
+    1
+  )
+  expect reservoir.fill_yield_table(study, [full(90)], targets[..1], edit table) fails :wrong_size
+  expect table == [blank_yield; 2]
+}
