@@ -16,6 +16,17 @@ pub data Balance {
   end: Int,
 }
 
+// What a trace holds before it's filled.
+pub const blank_balance = Balance {
+  start: 0,
+  inflow: 0,
+  demand: 0,
+  supply: 0,
+  evaporation: 0,
+  spill: 0,
+  end: 0,
+}
+
 pub fn Balance.is_short(self) -> Bool { @supply < @demand }
 
 // Whether no water appears or vanishes, and the storage stays within the reservoir.

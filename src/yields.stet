@@ -1,8 +1,10 @@
 // Finds the yield of each storage at each reliability target.
 
+import ./balance { blank_balance }
+import ./drought { Drought, worst_drought }
 import ./refusal { Refusal }
 import ./reliability { Reliability }
-import ./search { largest_draw, shortages }
+import ./search { largest_draw, shortages, trace_shows_shortages }
 import ./study { Dam, Storage, Study }
 import ./units { Volume, max_volume }
 
@@ -12,6 +14,8 @@ pub data Yield {
   draw: Int,
   // How many of the record's months are short with that draw.
   short_months: Int,
+  // The critical drought: the one with the greatest shortfall if one cubic metre more is drawn.
+  drought: Drought,
 }
 
 // Whether replaying the record with this draw meets the target.
@@ -34,7 +38,18 @@ pub fn find_yield(study: Study, dam: Dam, target: Reliability) -> Yield? {
   claim if result is some(entry) { is_yield(entry, study, dam, target) }
 
   best = try largest_draw(study, dam, target.allowed_shortages(study.months.size))
-  Yield { draw: best.draw, short_months: best.short_months }
+  drought = critical_drought(study, dam, best.draw + 1)
+  Yield { draw: best.draw, short_months: best.short_months, drought }
+}
+
+// The yield itself may have no short month to point to, so this looks at a draw that's too much.
+fn critical_drought(study: Study, dam: Dam, too_much: Volume) -> Drought {
+  proved require shortages(study, dam, too_much) > 0
+
+  var trace = List.filled(study.months.size, blank_balance)
+  study.replay(dam, too_much, edit trace)
+  proof trace_shows_shortages(study, dam, too_much, trace)
+  worst_drought(trace, dam.capacity) else never
 }
 
 // Whether every storage and target is valid, and every pair of them has a largest draw.

@@ -1,7 +1,8 @@
 // Small sites that the tests share.
 
 import /reservoir
-import /src/balance { Balance }
+import /src/balance { Balance, blank_balance }
+import /src/drought { Drought }
 import /src/record { Inflow }
 import /src/reliability { Reliability }
 import /src/study { Inputs, Storage, Study }
@@ -42,14 +43,8 @@ pub fn percent(met: Int) -> Reliability { Reliability { met, out_of: 100 } }
 
 pub fn full(capacity: Int) -> Storage { Storage { capacity, initial: capacity } }
 
-pub const blank_balance = Balance {
-  start: -1,
-  inflow: -1,
-  demand: -1,
-  supply: -1,
-  evaporation: -1,
-  spill: -1,
-  end: -1,
+pub const blank_yield = Yield {
+  draw: -1,
+  short_months: -1,
+  drought: Drought { first_month: -1, dry_month: -1, last_month: -1, has_refilled: false },
 }
-
-pub const blank_yield = Yield { draw: -1, short_months: -1 }

@@ -1,7 +1,7 @@
 import /reservoir
-import /src/balance { Balance }
+import /src/balance { Balance, blank_balance }
 import /src/study { Storage }
-import ./helpers { Site, blank_balance, full }
+import ./helpers { Site, full }
 
 test "a trace follows the calendar from the record's first month" {
   site = Site {
