@@ -1,4 +1,5 @@
 // Tests the library as a C program sees it.
+#include <pthread.h>
 #include <stdio.h>
 #include <stdlib.h>
 #include <string.h>
@@ -125,9 +126,79 @@ static void test_bad_arguments_do_not_abort(void) {
   reservoir_drop_Study(&study);
 }
 
+static const reservoir_Storage storages[] = {
+  {.capacity = 0, .initial = 0},
+  {.capacity = 120000000, .initial = 120000000},
+  {.capacity = 480000000, .initial = 480000000},
+  {.capacity = 2000000000, .initial = 2000000000},
+};
+static const reservoir_Reliability targets[] = {
+  {.met = 1, .out_of = 1},
+  {.met = 995, .out_of = 1000},
+  {.met = 9, .out_of = 10},
+};
+
+typedef struct {
+  const reservoir_Study *study;
+  reservoir_Yield table[COUNT(storages) * COUNT(targets)];
+} Sweep;
+
+static void *run_sweep(void *argument) {
+  Sweep *sweep = argument;
+  reservoir_NothingOrRefusal filled = reservoir_fill_yield_table(
+    sweep->study, (reservoir_StorageSlice){storages, COUNT(storages)},
+    (reservoir_ReliabilitySlice){targets, COUNT(targets)},
+    (reservoir_MutableYieldSlice){sweep->table, COUNT(sweep->table)});
+  EXPECT(filled.kind == reservoir_NothingOrRefusal_ok);
+  return NULL;
+}
+
+static bool meets(reservoir_Reliability target, int64_t short_months, int64_t months) {
+  return (months - short_months) * target.out_of >= months * target.met;
+}
+
+static void test_each_yield_of_a_long_record_is_the_largest_that_meets_its_target(void) {
+  enum { MONTHS = 12 * 10000 };
+  reservoir_Study study = sample_study(MONTHS);
+  Sweep sweep = {.study = &study};
+  run_sweep(&sweep);
+
+  for (size_t at = 0; at < COUNT(sweep.table); at++) {
+    reservoir_Storage storage = storages[at / COUNT(targets)];
+    reservoir_Reliability target = targets[at % COUNT(targets)];
+    reservoir_Yield yield = sweep.table[at];
+    EXPECT(replay(&study, MONTHS, storage, yield.draw) == yield.short_months);
+    EXPECT(meets(target, yield.short_months, MONTHS));
+    EXPECT(!meets(target, replay(&study, MONTHS, storage, yield.draw + 1), MONTHS));
+  }
+  reservoir_drop_Study(&study);
+}
+
+static void test_threads_may_share_a_study(void) {
+  reservoir_Study study = sample_study(12 * 500);
+  Sweep alone = {.study = &study}, together[4];
+  run_sweep(&alone);
+
+  pthread_t threads[COUNT(together)];
+  for (size_t i = 0; i < COUNT(together); i++) {
+    together[i].study = &study;
+    EXPECT(pthread_create(&threads[i], NULL, run_sweep, &together[i]) == 0);
+  }
+  for (size_t i = 0; i < COUNT(together); i++) {
+    EXPECT(pthread_join(threads[i], NULL) == 0);
+    for (size_t at = 0; at < COUNT(alone.table); at++) {
+      EXPECT(together[i].table[at].draw == alone.table[at].draw);
+      EXPECT(together[i].table[at].drought.dry_month == alone.table[at].drought.dry_month);
+    }
+  }
+  reservoir_drop_Study(&study);
+}
+
 int main(void) {
   test_a_trace_balances();
   test_a_missing_month_is_refused();
   test_bad_arguments_do_not_abort();
+  test_each_yield_of_a_long_record_is_the_largest_that_meets_its_target();
+  test_threads_may_share_a_study();
   return 0;
 }
