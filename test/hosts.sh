@@ -5,8 +5,25 @@ set -eu
 stet build --lib c reservoir.stet -o dist/c
 
 compile() {
-  cc -O2 -Wall -Wextra -Werror -iquote dist/c "hosts/c/$1.c" dist/c/libreservoir.a -pthread -o "dist/$1"
+  cc -O2 -Wall -Wextra -Werror -iquote dist/c "hosts/c/$1.c" dist/c/libreservoir.a \
+    -pthread -o "dist/$1"
 }
 
 compile tests
 dist/tests
+
+compile plan
+dist/plan hosts/c/sample.csv > dist/yields.txt
+diff test/sample-yields.txt dist/yields.txt
+
+# The table's firm yield for the largest dam has no short month, and one unit more has one.
+short_months() {
+  dist/plan hosts/c/sample.csv 480000000 "$1" | awk -F, 'NR > 1 && $5 < $4 { n++ } END { print n + 0 }'
+}
+
+test "$(short_months 226273127)" = 0
+test "$(short_months 226273128)" = 1
+
+sed 50d hosts/c/sample.csv > dist/gap.csv
+if dist/plan dist/gap.csv 2> dist/refusal.txt; then exit 1; fi
+grep -qxF "plan: refused: record[48] isn't the month after the entry before it" dist/refusal.txt
