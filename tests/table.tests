@@ -1,6 +1,8 @@
 import /reservoir
 import /src/reliability { Reliability }
 import /src/study { Storage }
+import /src/surface { AreaRow }
+import /src/units { max_area, max_volume }
 import ./helpers { Site, blank_yield, full, percent }
 
 const dry_spell = Site { inflows: [90, 10, 0, 20, 90, 90] }
@@ -37,4 +39,18 @@ test "a refusal leaves the whole table alone" {
   )
   expect reservoir.fill_yield_table(study, [full(90)], targets[..1], edit table) fails :wrong_size
   expect table == [blank_yield; 2]
+}
+
+test "the largest volumes give exact answers" {
+  areas = [AreaRow { volume: 0, area: 0 }, AreaRow { volume: max_volume, area: max_area }]
+  site = Site { inflows: List.filled(24, 0), areas }
+  expect site.yields([full(max_volume)], [percent(100)])[0].draw == max_volume / 24 * 12
+
+  flooded = Site { ..site, inflows: List.filled(24, max_volume) }
+  expect flooded.yields([full(max_volume)], [percent(100)]) fails :unbounded_yield(0)
+}
+
+test "a river that never flows promises nothing" {
+  site = Site { inflows: List.filled(12, 0), evaporation: [1000; 12] }
+  expect site.yields([full(0), full(100)], [percent(100)]).map(entry => entry.draw) == [0, 0]
 }
