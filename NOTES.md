@@ -21,3 +21,21 @@
 5. A year with no shortage delivers at least the water that was promised.
 6. A sequence with a missing month is refused.
 7. A bad number is refused with a reason. It never stops our program, or half fills a table.
+
+## Other rules
+- A negative inflow is taken for a missing reading, such as -9999, and is refused. So is a negative
+  evaporation rate, so rain on the lake has to be counted in the inflow.
+- The area table begins at a volume of 0, its volumes rise, and its areas never fall. A capacity
+  beyond its last row is refused. The area at 0 may be positive, for a pool below the outlet.
+- Evaporation may take the month's inflow as well as the storage, but no more than those.
+- Where the area grows so steeply that a fuller reservoir would be left with less than an emptier
+  one, the loss is cut to leave them the same. A shallow shelf dries up, and stops losing water.
+- The caller chooses each storage's initial volume. The record is run once, and the reservoir needn't
+  be full at its end, so a short record flatters a large reservoir.
+- A target's allowance of short months rounds down, and a target of 0 is refused.
+- If a target is so low that even a draw of 10^15 meets it, the whole table is refused, and the
+  refusal names that entry. That happens when every month with a demand is allowed to be short.
+- If droughts tie, the earliest is critical. One that the record ends in is marked as not refilled.
+- An array to fill must have exactly the right size.
+- Volumes, draws and shares go up to 10^15, areas to 10^12, and evaporation to 10^6 mm a month, so
+  that the arithmetic fits in 64 bits.

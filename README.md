@@ -1,3 +1,100 @@
 # reservoir
 
-A library for C that finds how much water a reservoir can promise each year. SPEC.md has the brief.
+A library for C that finds how much water a reservoir can promise each year. Give it a record of
+monthly inflows, seasonal demand shares, evaporation rates and a table of volumes and areas. It
+fills a table with the largest steady draw for each storage size and reliability target, names the
+critical drought of each, and replays any draw into a month-by-month trace.
+
+## Try it
+```sh
+stet build --lib c reservoir.stet -o dist/c
+cc -O2 -iquote dist/c hosts/c/plan.c dist/c/libreservoir.a -pthread -o dist/plan
+dist/plan hosts/c/sample.csv                        # a yield table
+dist/plan hosts/c/sample.csv 480000000 226273127    # a trace, for a capacity and a draw
+```
+The table ends like this. The sample's dam and inflows are made up, and aren't Cape Town's.
+```text
+ capacity   target  yield/year  short  critical drought
+480000000  100/100   226273127      0  from 2014-11, dry 2018-04, full 2020-09
+480000000   98/100   246748580      3  from 2014-11, dry 2018-01, full 2020-09
+480000000   90/100   347735370     18  from 2009-10, dry 2012-04, full 2021-09
+```
+To ship the library, build it with `release` in place of `build`.
+
+## Calling it
+```c
+#include <stdio.h>
+#include "reservoir.h"
+
+int main(void) {
+  reservoir_Inflow record[] = {{2017, 11, 900}, {2017, 12, 100}, {2018, 1, 0}, {2018, 2, 900}};
+  reservoir_AreaRow areas[] = {{.volume = 0, .area = 0}, {.volume = 1000, .area = 200}};
+  reservoir_Inputs inputs = {
+    .record = {record, 4},
+    .shares = {{12, 11, 10, 8, 7, 6, 6, 6, 7, 8, 9, 10}},
+    .evaporation = {{230, 190, 160, 100, 60, 45, 45, 60, 85, 135, 185, 220}},
+    .areas = {areas, 2},
+  };
+  reservoir_StudyOrRefusal study = reservoir_Study_new(&inputs);
+  if (study.kind == reservoir_StudyOrRefusal_failed) return 1;  // study.failed says why.
+
+  reservoir_Storage storage = {.capacity = 500, .initial = 500};
+  reservoir_Reliability target = {.met = 98, .out_of = 100};
+  reservoir_Yield yield;
+  reservoir_NothingOrRefusal filled = reservoir_fill_yield_table(
+    &study.ok, (reservoir_StorageSlice){&storage, 1}, (reservoir_ReliabilitySlice){&target, 1},
+    (reservoir_MutableYieldSlice){&yield, 1});
+  reservoir_drop_Study(&study.ok);
+  if (filled.kind == reservoir_NothingOrRefusal_failed) return 1;
+
+  printf("%lld cubic metres a year\n", (long long)yield.draw);
+}
+```
+
+| Function | What it does |
+|-|-|
+| `reservoir_Study_new` | Checks and copies one sequence and its site. Free it with `reservoir_drop_Study`. Threads may share it. |
+| `reservoir_fill_yield_table` | Fills your array with a row for each storage, and a column for each target. |
+| `reservoir_fill_trace` | Fills your array with each month's balance, for one storage and one draw. |
+| `reservoir_Refusal_message` | Says why a call was refused. Free the text with `reservoir_drop_Text`. |
+
+dist/c/reservoir.h describes each field, and hosts/c/plan.c uses all four calls.
+
+## The model
+Volumes are whole cubic metres, areas are square metres, and evaporation is millimetres a month.
+Each month, the inflow is added to storage, and then:
+1. **Evaporation** takes the month's depth times the area at the starting storage, rounded up. The
+   area lies on a straight line between the table's rows.
+2. **Supply** meets as much of the demand as it can. The demand is the month's share of the year's
+   draw, rounded up. Nothing is held back, since restrictions are for the planners to decide.
+3. **Spill** takes whatever exceeds the capacity.
+
+A month is *short* if its supply is less than its demand. A target of 98 out of 100 allows 2% of the
+record's months to be short. A *drought* runs from when the reservoir was last full until it's full
+again. The *critical* one has the greatest shortfall when one cubic metre more than the yield is
+drawn. NOTES.md has the finer rules, and the questions that the brief left open.
+
+One entry of a table takes about 0.07 s on a record of 10,000 years, and the time grows in step with
+the record. Nine entries on 100,000 years took 6 to 8 s and 115 MB.
+
+## What's proved
+For every input:
+- Every month of a trace balances exactly, and starts where the last one ended. Storage stays
+  between zero and capacity. Only an empty reservoir is short, and only a full one spills.
+- Every yield meets its target when it's replayed, with the number of short months that the table
+  gives. No larger draw meets it, up to the limit of 10^15.
+- The twelve months' demands add up to at least the draw, and to less than 12 cubic metres more.
+- A record is refused if a month inside it is missing, repeated, out of order or has a negative
+  inflow. Valid inputs are accepted, and a refused call leaves your array as it was.
+- No number, however wrong, makes the library overflow or abort.
+
+## What's only tested
+- The amount that evaporates, and which drought is reported as critical. Both are compared with a
+  plain version that tries every draw on small random sites. The proofs above hold for the
+  evaporation that the library works out.
+- Which reason and index a refusal gives.
+- The calls from C, including on 10,000 years and from several threads at once, and the sample
+  program.
+
+Your program has to pass true pointers and sizes. Running out of memory aborts it, unless the call
+is made inside `reservoir_TRY`, which reservoir_rt.h describes.
