@@ -60,5 +60,7 @@ export fn fill_trace(study: Study, storage: Storage, draw: Int, edit trace: [Bal
   checked_draw = Volume.of(draw) else fail :bad_draw
   if trace.size != study.months.size { fail :wrong_size }
   study.replay(dam, checked_draw, edit trace)
+
+  // The trace and the search step through the same months, so they count the same shortages.
   proof trace_shows_shortages(study, dam, checked_draw, trace)
 }

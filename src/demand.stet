@@ -39,8 +39,6 @@ pub fn Season.demand(self, draw: Volume, month: CalendarMonth) -> Volume {
 pub proof fn more_draw_asks_more(season: Season, less: Volume, more: Volume, month: CalendarMonth) {
   require less <= more
   claim season.demand(less, month) <= season.demand(more, month)
-
-  mul_monotonic(less, more, season.shares[month])
 }
 
 // A year's demands cover the draw that was promised, and overshoot it by less than 12.

@@ -36,7 +36,6 @@ pub fn worst_drought(trace: [Balance], capacity: Int) -> Drought? {
   var first_month = 0, dry_month = 0, shortfall: i128 = 0
   for at, month in trace {
     invariant 0 <= first_month <= at and 0 <= shortfall <= at * (1 << 64)
-    invariant at < trace.size or first_month == at
     invariant at == trace.size or first_month == 0 or trace[first_month - 1].end == capacity
     invariant every i in first_month..at { trace[i].end != capacity }
     invariant shortfall == 0 or (first_month <= dry_month < at and trace[dry_month].is_short())

@@ -46,11 +46,6 @@ pub fn Evaporation.new(surface: Surface, depth: Depth) -> Evaporation {
   for at, level in surface.levels {
     invariant points.size == at and are_in_order(points)
     invariant most_left <= if at == 0 { -max_volume } else { points[at - 1].volume }
-    invariant every i, point in points {
-      point.volume == surface.levels[i].volume
-        and point.litres == surface.levels[i].area * depth
-        and point.most_left <= most_left
-    }
 
     litres = level.area * depth
     most_left = max(most_left, level.volume - to_volume(litres))

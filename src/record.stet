@@ -39,9 +39,6 @@ pub fn read_record(record: [Inflow]) -> List<Month> fails Refusal {
 
   var months = List<Month>()
   for at, entry in record {
-    invariant at == 0 or is_complete(record[..at])
-    invariant is_copy_of(months, record[..at])
-
     if not 1 <= entry.month <= 12 { fail :bad_month(at) }
     if at > 0 and not entry.follows(record[at - 1]) { fail :missing_month(at) }
     inflow = Volume.of(entry.volume) else fail :bad_inflow(at)

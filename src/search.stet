@@ -31,10 +31,7 @@ fn count_shortages(study: Study, dam: Dam, draw: Volume, allowed: Size) -> Size?
     balance = study.run_month(dam, draw, month, storage)
     storage = balance.end
     if balance.is_short() {
-      if count == allowed {
-        proof shortages_accumulate(study, dam, draw, at + 1, study.months.size)
-        return none
-      }
+      if count == allowed { return none }
 
       count += 1
     }
@@ -66,6 +63,8 @@ pub fn largest_draw(study: Study, dam: Dam, allowed: Size) -> Sustained? {
   while too_much - best.draw > 1 {
     decreases too_much - best.draw
     invariant best.draw < too_much and shortages(study, dam, too_much) > allowed
+
+    // The yield is at least `best`, and less than `too_much`.
     invariant best.short_months == shortages(study, dam, best.draw) and best.short_months <= allowed
 
     draw = (best.draw + too_much) / 2

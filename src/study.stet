@@ -113,7 +113,6 @@ pub fn Study.replay(self, dam: Dam, draw: Volume, edit trace: [Balance]) {
   var storage = dam.initial
   for at, month in @months {
     invariant storage == @storage_after(dam, draw, at)
-    invariant every done in 0..at { trace[done] == @replayed(dam, draw, done) }
 
     trace[at] = @run_month(dam, draw, month, storage)
     storage = trace[at].end

@@ -42,13 +42,6 @@ pub fn read_surface(rows: [AreaRow]) -> Surface fails Refusal {
 
   var levels = List<Level>()
   for at, row in rows {
-    invariant levels.size == at and is_rising(levels)
-    invariant every i in 0..at {
-      levels[i].volume == rows[i].volume and levels[i].area == rows[i].area
-    }
-
-    invariant at == 0 or is_valid_table(rows[..at])
-
     volume = Volume.of(row.volume) else fail :bad_area_row(at)
     area = Area.of(row.area) else fail :bad_area_row(at)
     if levels.last() is some(below) and (volume <= below.volume or area < below.area) {

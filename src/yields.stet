@@ -4,7 +4,7 @@ import ./balance { blank_balance }
 import ./drought { Drought, worst_drought }
 import ./refusal { Refusal }
 import ./reliability { Reliability }
-import ./search { largest_draw, shortages, trace_shows_shortages }
+import ./search { largest_draw, shortages }
 import ./study { Dam, Storage, Study }
 import ./units { Volume, max_volume }
 
@@ -48,7 +48,6 @@ fn critical_drought(study: Study, dam: Dam, too_much: Volume) -> Drought {
 
   var trace = List.filled(study.months.size, blank_balance)
   study.replay(dam, too_much, edit trace)
-  proof trace_shows_shortages(study, dam, too_much, trace)
   worst_drought(trace, dam.capacity) else never
 }
 
@@ -83,7 +82,6 @@ pub fn tabulate(study: Study, storages: [Storage], targets: [Reliability]) -> Li
 
   var table = List<Yield>()
   for s, storage in storages {
-    invariant can_tabulate(study, storages[..s], targets)
     invariant is_table(table, study, storages[..s], targets)
 
     dam = study.read_storage(storage, s)

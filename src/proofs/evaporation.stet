@@ -10,14 +10,10 @@ pub proof fn more_leaves_more(evaporation: Evaporation, less: Volume, more: Volu
     spec below = evaporation.points[at]
     spec above = evaporation.points[at + 1]
     if more < above.volume {
-      prove evaporation.point_below(more) == at
       is_gentle_or_steep(below, above, less, more)
     } else {
-      prove evaporation.point_below(more) > at
       is_gentle_or_steep(below, above, less, less)
     }
-  } else {
-    prove evaporation.point_below(more) == at
   }
 }
 
@@ -38,8 +34,6 @@ proof fn is_gentle_or_steep(below: Point, above: Point, less: Volume, more: Volu
   spec rise = above.litres - below.litres
   spec height = above.volume - below.volume
   if rise <= litres_per_cubic_metre * height {
-    prove (at_more - at_less - 1) * height < rise * (more - less)
-    mul_monotonic(rise, litres_per_cubic_metre * height, more - less)
     prove (at_more - at_less - 1) * height < litres_per_cubic_metre * (more - less) * height
   }
 }

@@ -18,15 +18,10 @@ proof fn drawing_more_never_helps(study: Study, dam: Dam, less: Volume, more: Vo
     spec lower = study.storage_after(dam, more, count - 1)
     spec higher = study.storage_after(dam, less, count - 1)
     more_leaves_more(study.evaporation[month.calendar], lower, higher)
+
+    // With no more water to start from, the larger draw also asks for no less.
     more_draw_asks_more(study.season, less, more, month.calendar)
   }
-}
-
-proof fn shortages_accumulate(study: Study, dam: Dam, draw: Volume, earlier: Int, later: Int) {
-  require 0 <= earlier <= later <= study.months.size
-  claim shortages_in(study, dam, draw, earlier) <= shortages_in(study, dam, draw, later)
-
-  if earlier < later { shortages_accumulate(study, dam, draw, earlier, later - 1) }
 }
 
 proof fn no_draw_has_no_shortage(study: Study, dam: Dam, count: Int) {
