@@ -12,7 +12,7 @@ cc -O2 -iquote dist/c hosts/c/plan.c dist/c/libreservoir.a -pthread -o dist/plan
 dist/plan hosts/c/sample.csv                        # a yield table
 dist/plan hosts/c/sample.csv 480000000 226273127    # a trace, for a capacity and a draw
 ```
-The table ends like this. The sample's dam and inflows are made up, and aren't Cape Town's.
+These are the largest dam's rows. The sample's dam and inflows are made up, and aren't Cape Town's.
 ```text
  capacity   target  yield/year  short  critical drought
 480000000  100/100   226273127      0  from 2014-11, dry 2018-04, full 2020-09
@@ -86,7 +86,7 @@ For every input:
 - The twelve months' demands add up to at least the draw, and to less than 12 cubic metres more.
 - A record is refused if a month inside it is missing, repeated, out of order or has a negative
   inflow. Valid inputs are accepted, and a refused call leaves your array as it was.
-- No number, however wrong, makes the library overflow or abort.
+- No number in a record, site, storage, target or draw makes the library overflow or abort.
 
 ## What's only tested
 - The amount that evaporates, and which drought is reported as critical. Both are compared with a
@@ -96,5 +96,6 @@ For every input:
 - The calls from C, including on 10,000 years and from several threads at once, and the sample
   program.
 
-Your program has to pass true pointers and sizes. Running out of memory aborts it, unless the call
-is made inside `reservoir_TRY`, which reservoir_rt.h describes.
+Your program has to pass true pointers and sizes, and only studies and refusals that the library
+made. Running out of memory aborts it, unless the call is made inside `reservoir_TRY`, which
+reservoir_rt.h describes.

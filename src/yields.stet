@@ -53,7 +53,7 @@ fn critical_drought(study: Study, dam: Dam, too_much: Volume) -> Drought {
 
 // Whether every storage and target is valid, and every pair of them has a largest draw.
 pub spec fn can_tabulate(study: Study, storages: [Storage], targets: [Reliability]) -> Bool {
-  targets.all(target => target.is_valid()) and every storage in storages {
+  targets.all(target => 0 < target.met <= target.out_of) and every storage in storages {
     study.allows(storage)
       and every target in targets { not meets(study, study.dam_for(storage), max_volume, target) }
   }
