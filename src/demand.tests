@@ -1,5 +1,3 @@
-import arrays
-
 fn year_of(shares: [Int; 12], draw: Volume) -> List<Int> {
   season = read_season(shares)
   List.filled_by(12, month => season.demand(draw, month))
@@ -9,7 +7,9 @@ const summer_peak = [12, 11, 10, 8, 7, 6, 6, 6, 7, 8, 9, 10]
 
 test "shares may be on any scale" {
   scale = each(1, 10, 1_000_000_000_000)
-  expect year_of(arrays.map(summer_peak, share => share * scale), 100) == summer_peak
+  var shares = summer_peak
+  for edit share in shares { share *= scale }
+  expect year_of(shares, 100) == summer_peak
 }
 
 test "each month rounds up, and a month with no share asks for nothing" {
