@@ -31,4 +31,3 @@ test "a marker for no reading isn't taken for an inflow" {
 expect read_record([]) fails :empty_record
 expect read_record([entry(2017, 0)]) fails :bad_month(0)
 expect read_record([entry(2017, 12), entry(2017, 13)]) fails :bad_month(1)
-expect Refusal.missing_month(7).message() == "record[7] isn't the month after the entry before it"

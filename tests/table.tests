@@ -30,6 +30,21 @@ test "a bad storage or target is refused by its index" {
   expect dry_spell.yields([full(90), full(1001)], [percent(100)]) fails :bad_capacity(1)
 }
 
+test "a bad initial volume is refused by its storage's index" {
+  var storages = [full(90); 3]
+  at = each(0..3)
+  storages[at].initial = each(-1, 91)
+  expect dry_spell.yields(storages, [percent(100), percent(80)]) fails :bad_initial(at)
+}
+
+test "a yield with no limit is refused by its index in the table, and not in its row" {
+  // Only the full reservoir can supply the largest draw for a month, which is enough for 50%.
+  areas = [AreaRow { volume: 0, area: 0 }, AreaRow { volume: max_volume, area: 0 }]
+  site = Site { inflows: [0, 0], areas }
+  storages = [full(0), full(90), full(max_volume / 10)]
+  expect site.yields(storages, [percent(100), percent(50), percent(90)]) fails :unbounded_yield(7)
+}
+
 test "a refusal leaves the whole table alone" {
   study = Site { ..dry_spell, shares: [1, 0, 0, 0, 0, 0, 0, 0, 0, 0, 0, 0] }.study()
   targets = [percent(100), percent(50)]
