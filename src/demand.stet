@@ -14,6 +14,8 @@ pub fn read_season(shares: [Int; 12]) -> Season fails Refusal {
     every month in 0..12 { result.shares[month] == shares[month] }
   }
 
+  claim if fails refusal { is_share_fault(refusal, shares) }
+
   var checked = [Volume(0); 12]
   for at, share in shares { checked[at] = Volume.of(share) else fail :bad_share(at) }
 
@@ -24,6 +26,15 @@ pub fn read_season(shares: [Int; 12]) -> Season fails Refusal {
 
 pub spec fn are_valid_shares(shares: [Int; 12]) -> Bool {
   shares.all(share => 0 <= share <= max_volume) and shares.any(share => share > 0)
+}
+
+// Whether the refusal names the first share that's out of range, or rightly says that all are 0.
+pub spec fn is_share_fault(refusal: Refusal, shares: [Int; 12]) -> Bool {
+  match refusal {
+    :bad_share(at) => shares.find_where(share => not 0 <= share <= max_volume) == at
+    :no_demand => shares.all(share => share == 0)
+    else => false
+  }
 }
 
 // Returns a month's part of a year's draw, rounded up.

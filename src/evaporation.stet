@@ -59,6 +59,7 @@ pub fn Evaporation.new(surface: Surface, depth: Depth) -> Evaporation {
 pub fn read_evaporation(surface: Surface, depths: [Int; 12]) -> List<Evaporation> fails Refusal {
   claim succeeds == are_valid_depths(depths)
   claim if succeeds { result.size == 12 }
+  claim if fails refusal { is_depth_fault(refusal, depths) }
 
   var months = List<Evaporation>()
   for at, depth in depths {
@@ -70,6 +71,12 @@ pub fn read_evaporation(surface: Surface, depths: [Int; 12]) -> List<Evaporation
 
 pub spec fn are_valid_depths(depths: [Int; 12]) -> Bool {
   depths.all(depth => 0 <= depth <= max_evaporation)
+}
+
+// Whether the refusal names the first depth that's out of range.
+pub spec fn is_depth_fault(refusal: Refusal, depths: [Int; 12]) -> Bool {
+  refusal is :bad_evaporation(at)
+    and depths.find_where(depth => not 0 <= depth <= max_evaporation) == at
 }
 
 // Returns the month's depth of evaporation times the surface area at this storage.

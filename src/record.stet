@@ -31,9 +31,27 @@ pub spec fn is_copy_of(months: [Month], record: [Inflow]) -> Bool {
   }
 }
 
+// Whether the refusal names the record's first bad entry, and something that's wrong with it.
+pub spec fn is_record_fault(refusal: Refusal, record: [Inflow]) -> Bool {
+  match refusal {
+    :empty_record => record.size == 0
+    :bad_month(at) => is_complete_before(record, at) and not 1 <= record[at].month <= 12
+    :missing_month(at) => is_complete_before(record, at)
+      and record[at].year * 12 + record[at].month != record[0].year * 12 + record[0].month + at
+    :bad_inflow(at) => is_complete_before(record, at) and not 0 <= record[at].volume <= max_volume
+    else => false
+  }
+}
+
+// Whether `at` is an entry of the record, and there's nothing wrong before it.
+spec fn is_complete_before(record: [Inflow], at: Int) -> Bool {
+  0 <= at < record.size and (at == 0 or is_complete(record[..at]))
+}
+
 pub fn read_record(record: [Inflow]) -> List<Month> fails Refusal {
   claim succeeds == is_complete(record)
   claim if succeeds { is_copy_of(result, record) }
+  claim if fails refusal { is_record_fault(refusal, record) }
 
   if record.is_empty() { fail :empty_record }
 

@@ -1,11 +1,11 @@
 // Holds a site's checked inputs, and runs its record month by month.
 
 import ./balance { Balance, balance }
-import ./demand { Season, are_valid_shares, read_season }
-import ./evaporation { Evaporation, are_valid_depths, read_evaporation }
-import ./record { Inflow, Month, is_complete, is_copy_of, read_record }
+import ./demand { Season, are_valid_shares, is_share_fault, read_season }
+import ./evaporation { Evaporation, are_valid_depths, is_depth_fault, read_evaporation }
+import ./record { Inflow, Month, is_complete, is_copy_of, is_record_fault, read_record }
 import ./refusal { Refusal }
-import ./surface { AreaRow, is_valid_table, read_surface }
+import ./surface { AreaRow, is_area_fault, is_valid_table, read_surface }
 import ./units { Volume }
 
 // What's known about a site.
@@ -53,6 +53,13 @@ export fn Study.new(inputs: Inputs) -> Study fails Refusal {
 
   claim if succeeds {
     result.max_capacity == inputs.areas[inputs.areas.size - 1].volume
+  }
+
+  claim if fails refusal {
+    is_record_fault(refusal, inputs.record)
+      or is_share_fault(refusal, inputs.shares)
+      or is_area_fault(refusal, inputs.areas)
+      or is_depth_fault(refusal, inputs.evaporation)
   }
 
   months = read_record(inputs.record)

@@ -34,9 +34,28 @@ pub spec fn is_valid_table(rows: [AreaRow]) -> Bool {
   }
 }
 
+// Whether the refusal names the table's first bad row, and something that's wrong with it.
+pub spec fn is_area_fault(refusal: Refusal, rows: [AreaRow]) -> Bool {
+  match refusal {
+    :no_empty_row => rows.size == 0 or rows[0].volume != 0
+    :bad_area_row(at) => is_valid_before(rows, at)
+      and not (0 <= rows[at].volume <= max_volume and 0 <= rows[at].area <= max_area)
+    :area_out_of_order(at) => is_valid_before(rows, at)
+      and at > 0
+      and (rows[at].volume <= rows[at - 1].volume or rows[at].area < rows[at - 1].area)
+    else => false
+  }
+}
+
+// Whether `at` is a row of the table, and there's nothing wrong before it.
+spec fn is_valid_before(rows: [AreaRow], at: Int) -> Bool {
+  0 <= at < rows.size and (at == 0 or is_valid_table(rows[..at]))
+}
+
 pub fn read_surface(rows: [AreaRow]) -> Surface fails Refusal {
   claim succeeds == is_valid_table(rows)
   claim if succeeds { result.top() == rows[rows.size - 1].volume }
+  claim if fails refusal { is_area_fault(refusal, rows) }
 
   if rows.first()?.volume != 0 { fail :no_empty_row }
 
