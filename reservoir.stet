@@ -9,7 +9,7 @@ import ./src/reliability { Reliability }
 import ./src/search { shortages, trace_shows_shortages }
 import ./src/study { Storage, Study }
 import ./src/units { Volume, max_volume }
-import ./src/yields { Yield, can_tabulate, is_table, tabulate }
+import ./src/yields { Yield, can_tabulate, is_table, is_table_fault, tabulate }
 
 // Finds the yield of each storage at each target. `table` needs one entry for each pair, and gets
 // that of storages[s] and targets[t] at index s * targets.size + t.
@@ -24,6 +24,12 @@ export fn fill_yield_table(
     == (table.size == storages.size * targets.size and can_tabulate(study, storages, targets))
   claim if fails { table == old table }
   claim if succeeds { is_table(table, study, storages, targets) }
+  claim if fails refusal {
+    match refusal {
+      :wrong_size => table.size != storages.size * targets.size
+      else => is_table_fault(refusal, study, storages, targets)
+    }
+  }
 
   if storages.size.checked_mul(targets.size) != table.size { fail :wrong_size }
 
@@ -38,6 +44,13 @@ export fn fill_trace(study: Study, storage: Storage, draw: Int, edit trace: [Bal
   claim succeeds
     == (study.allows(storage) and 0 <= draw <= max_volume and trace.size == study.months.size)
   claim if fails { trace == old trace }
+  claim if fails refusal {
+    match refusal {
+      :bad_draw => not 0 <= draw <= max_volume
+      :wrong_size => trace.size != study.months.size
+      else => study.is_storage_fault(refusal, storage, 0)
+    }
+  }
 
   // Each month balances, and starts where the one before it ended.
   claim if succeeds {

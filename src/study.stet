@@ -79,10 +79,22 @@ pub spec fn Study.dam_for(self, storage: Storage) -> Dam {
   Dam { capacity: storage.capacity, initial: storage.initial }
 }
 
+// Whether the refusal has the storage's index `at`, and names the number that's wrong.
+pub spec fn Study.is_storage_fault(self, refusal: Refusal, storage: Storage, at: Int) -> Bool {
+  has_valid_capacity = 0 <= storage.capacity <= @max_capacity
+  match refusal {
+    :bad_capacity(named) => named == at and not has_valid_capacity
+    :bad_initial(named) =>
+      named == at and has_valid_capacity and not 0 <= storage.initial <= storage.capacity
+    else => false
+  }
+}
+
 // Checks a storage. `at` is its index, for the refusal.
 pub fn Study.read_storage(self, storage: Storage, at: Int) -> Dam fails Refusal {
   claim succeeds == @allows(storage)
   claim if succeeds { result == @dam_for(storage) }
+  claim if fails refusal { @is_storage_fault(refusal, storage, at) }
 
   if not 0 <= storage.capacity <= @max_capacity { fail :bad_capacity(at) }
   if not 0 <= storage.initial <= storage.capacity { fail :bad_initial(at) }

@@ -73,10 +73,34 @@ pub spec fn is_table(
   }
 }
 
+// Whether the refusal names the first bad target, the first bad storage, or the first entry of the
+// table that has no largest draw.
+pub spec fn is_table_fault(
+  refusal: Refusal,
+  study: Study,
+  storages: [Storage],
+  targets: [Reliability],
+) -> Bool {
+  match refusal {
+    :bad_target(t) => targets.find_where(target => not 0 < target.met <= target.out_of) == t
+    :bad_capacity(s) | :bad_initial(s) => 0 <= s < storages.size
+      and can_tabulate(study, storages[..s], targets)
+      and study.is_storage_fault(refusal, storages[s], s)
+    :unbounded_yield(at) => any s, storage in storages {
+      can_tabulate(study, storages[..s], targets)
+        and study.allows(storage)
+        and (targets.find_where(target => meets(study, study.dam_for(storage), max_volume, target))
+          == at - s * targets.size)
+    }
+    else => false
+  }
+}
+
 pub fn tabulate(study: Study, storages: [Storage], targets: [Reliability]) -> List<Yield>
     fails Refusal {
   claim succeeds == can_tabulate(study, storages, targets)
   claim if succeeds { is_table(result, study, storages, targets) }
+  claim if fails refusal { is_table_fault(refusal, study, storages, targets) }
 
   if targets.find_where(target => not target.is_valid()) is some(at) { fail :bad_target(at) }
 
