@@ -60,6 +60,10 @@ export fn fill_trace(study: Study, storage: Storage, draw: Int, edit trace: [Bal
         and month.start == (if at == 0 { storage.initial } else { trace[at - 1].end })
         and month.inflow == study.months[at].inflow
         and month.demand == study.season.demand(draw, study.months[at].calendar)
+        and month.evaporation == min(
+          study.evaporation[study.months[at].calendar].loss(month.start),
+          month.start + month.inflow,
+        )
     }
   }
 

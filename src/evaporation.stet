@@ -2,8 +2,9 @@
 
 part proofs/evaporation
 
+import ./loss_rule { due_loss }
 import ./refusal { Refusal }
-import ./surface { Surface }
+import ./surface { AreaRow, Surface }
 import ./units { Depth, Volume, max_area, max_evaporation, max_volume }
 
 // A millimetre over a square metre is a litre.
@@ -41,24 +42,43 @@ spec fn are_in_order(points: [Point]) -> Bool {
 // Rounds up, so that rounding never flatters a yield.
 fn to_volume(litres: Litres) -> Volume { litres.ceil_div(litres_per_cubic_metre) }
 
+// Whether the loss at every storage is the one that's due for this area table and depth.
+pub spec fn Evaporation.is_for(self, areas: [AreaRow], depth: Int) -> Bool {
+  every storage in 0..=max_volume { @loss(storage) == due_loss(areas, depth, storage) }
+}
+
 pub fn Evaporation.new(surface: Surface, depth: Depth) -> Evaporation {
+  claim result.is_for(surface.rows(), depth)
+
   var points = List<Point>(), most_left: Remainder = -max_volume
   for at, level in surface.levels {
     invariant points.size == at and are_in_order(points)
-    invariant most_left <= if at == 0 { -max_volume } else { points[at - 1].volume }
+    invariant most_left == if at == 0 { -max_volume } else { points[at - 1].most_left }
+    invariant are_points_of(points, surface.rows(), depth)
 
     litres = level.area * depth
     most_left = max(most_left, level.volume - to_volume(litres))
     points.push(Point { volume: level.volume, litres, most_left })
   }
 
-  Evaporation { points }
+  evaporation = Evaporation { points }
+  prove every storage in 0..=max_volume {
+    evaporation.loss(storage) == due_loss(surface.rows(), depth, storage)
+  } by {
+    loses_what_is_due(evaporation, surface.rows(), depth, storage)
+  }
+
+  evaporation
 }
 
 // Returns each calendar month's losses, given its evaporation in millimetres.
 pub fn read_evaporation(surface: Surface, depths: [Int; 12]) -> List<Evaporation> fails Refusal {
   claim succeeds == are_valid_depths(depths)
   claim if succeeds { result.size == 12 }
+  claim if succeeds {
+    every month in 0..12 { result[month].is_for(surface.rows(), depths[month]) }
+  }
+
   claim if fails refusal { is_depth_fault(refusal, depths) }
 
   var months = List<Evaporation>()

@@ -55,6 +55,12 @@ export fn Study.new(inputs: Inputs) -> Study fails Refusal {
     result.max_capacity == inputs.areas[inputs.areas.size - 1].volume
   }
 
+  claim if succeeds {
+    every month in 0..12 {
+      result.evaporation[month].is_for(inputs.areas, inputs.evaporation[month])
+    }
+  }
+
   claim if fails refusal {
     is_record_fault(refusal, inputs.record)
       or is_share_fault(refusal, inputs.shares)

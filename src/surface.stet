@@ -54,7 +54,7 @@ spec fn is_valid_before(rows: [AreaRow], at: Int) -> Bool {
 
 pub fn read_surface(rows: [AreaRow]) -> Surface fails Refusal {
   claim succeeds == is_valid_table(rows)
-  claim if succeeds { result.top() == rows[rows.size - 1].volume }
+  claim if succeeds { result.rows() == rows }
   claim if fails refusal { is_area_fault(refusal, rows) }
 
   if rows.first()?.volume != 0 { fail :no_empty_row }
@@ -71,6 +71,11 @@ pub fn read_surface(rows: [AreaRow]) -> Surface fails Refusal {
   }
 
   Surface { levels }
+}
+
+// The table as the caller gave it.
+pub spec fn Surface.rows(self) -> [AreaRow] {
+  @levels.map(level => AreaRow { volume: level.volume, area: level.area })
 }
 
 // Returns the largest volume that the table covers.

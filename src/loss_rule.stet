@@ -1,0 +1,28 @@
+// States what a month's evaporation should take, in terms of the numbers that the caller gave.
+// evaporation.stet is proved against this, so the two mustn't share any code or constant.
+
+import ./surface { AreaRow }
+
+// The depth in millimetres times the area at this storage, rounded up to a whole cubic metre. The
+// area lies on a straight line between the rows on either side.
+pub spec fn depth_times_area(areas: [AreaRow], depth: Int, storage: Int) -> Int {
+  below = areas.last_where(row => row.volume <= storage) else return 0
+  above =
+    areas.first_where(row => row.volume > storage) else return (depth * below.area).ceil_div(1000)
+
+  loss_between(below, above, depth, storage)
+}
+
+pub spec fn loss_between(below: AreaRow, above: AreaRow, depth: Int, storage: Int) -> Int {
+  require below.volume < above.volume
+
+  weighted = below.area * (above.volume - storage) + above.area * (storage - below.volume)
+  (depth * weighted).ceil_div(1000 * (above.volume - below.volume))
+}
+
+// The depth times the area, cut where that would leave less than one cubic metre less in storage
+// would be left with.
+pub spec fn due_loss(areas: [AreaRow], depth: Int, storage: Int) -> Int {
+  uncut = depth_times_area(areas, depth, storage)
+  if storage <= 0 { uncut } else { min(uncut, due_loss(areas, depth, storage - 1) + 1) }
+}
