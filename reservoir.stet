@@ -24,6 +24,18 @@ export fn fill_yield_table(
     == (table.size == storages.size * targets.size and can_tabulate(study, storages, targets))
   claim if fails { table == old table }
   claim if succeeds { is_table(table, study, storages, targets) }
+
+  // A caller can index its record by any of a drought's months.
+  claim if succeeds {
+    every entry in table {
+      0
+        <= entry.drought.first_month
+        <= entry.drought.dry_month
+        <= entry.drought.last_month
+        < study.months.size
+    }
+  }
+
   claim if fails refusal {
     match refusal {
       :wrong_size => table.size != storages.size * targets.size
@@ -66,6 +78,9 @@ export fn fill_trace(study: Study, storage: Storage, draw: Int, edit trace: [Bal
         )
     }
   }
+
+  // This is the trace that a yield's drought is picked from.
+  claim if succeeds { trace == study.trace(study.dam_for(storage), draw) }
 
   // These are the short months that a yield's target is judged by.
   claim if succeeds {

@@ -16,20 +16,40 @@ pub data Drought {
 }
 
 // Whether the drought's months are what its fields say they are.
-spec fn Drought.is_in(self, trace: [Balance], capacity: Int) -> Bool {
+pub spec fn Drought.is_in(self, trace: [Balance], capacity: Int) -> Bool {
   0 <= @first_month <= @dry_month <= @last_month < trace.size
     and (@first_month == 0 or trace[@first_month - 1].end == capacity)
-    and trace[@dry_month].is_short()
+    and trace[@dry_month].supply < trace[@dry_month].demand
     and @has_refilled == (trace[@last_month].end == capacity)
     and (@has_refilled or @last_month == trace.size - 1)
-    and (every at in @first_month..@dry_month { not trace[at].is_short() })
+    and (every at in @first_month..@dry_month { trace[at].supply >= trace[at].demand })
     and (every at in @first_month..@last_month { trace[at].end != capacity })
+}
+
+// The demand that goes unmet in these months.
+spec fn unmet(months: [Balance]) -> Int { months.sum(month => max(month.demand - month.supply, 0)) }
+
+// Whether no drought in the trace has more unmet demand than this one, and no earlier one has as
+// much.
+pub spec fn Drought.is_worst_in(self, trace: [Balance], capacity: Int) -> Bool {
+  @is_in(trace, capacity) and every other: Drought {
+    if other.is_in(trace, capacity) { @is_at_least_as_bad_as(other, trace) }
+  }
+}
+
+spec fn Drought.is_at_least_as_bad_as(self, other: Drought, trace: [Balance]) -> Bool {
+  require 0 <= @first_month <= @last_month < trace.size
+  require 0 <= other.first_month <= other.last_month < trace.size
+
+  ours = unmet(trace[@first_month..=@last_month])
+  theirs = unmet(trace[other.first_month..=other.last_month])
+  ours > theirs or (ours == theirs and @first_month <= other.first_month)
 }
 
 // Returns the drought in which the most demand goes unmet, or the earliest of those that tie.
 pub fn worst_drought(trace: [Balance], capacity: Int) -> Drought? {
   claim (result is none) == trace.all(month => not month.is_short())
-  claim if result is some(drought) { drought.is_in(trace, capacity) }
+  claim if result is some(drought) { drought.is_worst_in(trace, capacity) }
 
   // A long drought's shortfalls can add up to more than an Int holds.
   var worst: Drought? = none, worst_shortfall: i128 = 0
@@ -47,6 +67,19 @@ pub fn worst_drought(trace: [Balance], capacity: Int) -> Drought? {
       drought.is_in(trace, capacity) and worst_shortfall > 0
     } else {
       worst_shortfall == 0 and every i in 0..first_month { not trace[i].is_short() }
+    }
+
+    // `worst` is the worst of the droughts that have ended.
+    invariant shortfall == unmet(trace[first_month..at])
+    invariant at < trace.size or first_month == at
+    invariant if worst is some(drought) {
+      drought.last_month < first_month
+        and worst_shortfall == unmet(trace[drought.first_month..=drought.last_month])
+        and every other: Drought {
+          if other.is_in(trace, capacity) and other.last_month < at {
+            drought.is_at_least_as_bad_as(other, trace)
+          }
+        }
     }
 
     if month.is_short() {

@@ -130,10 +130,16 @@ pub spec fn Study.replayed(self, dam: Dam, draw: Volume, at: Int) -> Balance {
   @run_month(dam, draw, @months[at], @storage_after(dam, draw, at))
 }
 
+// Every month's balance, when the whole record is run.
+pub spec fn Study.trace(self, dam: Dam, draw: Volume) -> [Balance] {
+  range_list(0, @months.size).map(at => @replayed(dam, draw, at))
+}
+
 // Runs the whole record, and writes each month's balance.
 pub fn Study.replay(self, dam: Dam, draw: Volume, edit trace: [Balance]) {
   require trace.size == @months.size
   claim every at, month in trace { month == @replayed(dam, draw, at) }
+  claim trace == @trace(dam, draw)
 
   var storage = dam.initial
   for at, month in @months {

@@ -23,12 +23,14 @@ pub spec fn meets(study: Study, dam: Dam, draw: Volume, target: Reliability) -> 
   target.is_met(shortages(study, dam, draw), study.months.size)
 }
 
-// Whether the entry's draw meets the target, and no larger one does.
+// Whether the entry's draw meets the target, no larger one does, and its drought is the worst one
+// when a cubic metre more is drawn.
 pub spec fn is_yield(entry: Yield, study: Study, dam: Dam, target: Reliability) -> Bool {
   0 <= entry.draw < max_volume
     and meets(study, dam, entry.draw, target)
     and entry.short_months == shortages(study, dam, entry.draw)
-    and every larger in entry.draw + 1..=max_volume { not meets(study, dam, larger, target) }
+    and (every larger in entry.draw + 1..=max_volume { not meets(study, dam, larger, target) })
+    and entry.drought.is_worst_in(study.trace(dam, entry.draw + 1), dam.capacity)
 }
 
 // Returns none if even max_volume meets the target.
@@ -45,6 +47,7 @@ pub fn find_yield(study: Study, dam: Dam, target: Reliability) -> Yield? {
 // The yield itself may have no short month to point to, so this looks at a draw that's too much.
 fn critical_drought(study: Study, dam: Dam, too_much: Volume) -> Drought {
   proved require shortages(study, dam, too_much) > 0
+  claim result.is_worst_in(study.trace(dam, too_much), dam.capacity)
 
   var trace = List.filled(study.months.size, blank_balance)
   study.replay(dam, too_much, edit trace)
