@@ -7,7 +7,7 @@ import ./src/balance { Balance }
 import ./src/refusal { Refusal }
 import ./src/reliability { Reliability }
 import ./src/search { shortages, trace_shows_shortages }
-import ./src/study { Storage, Study }
+import ./src/study { Storage, Study, full_years_deliver_the_draw }
 import ./src/units { Volume, max_volume }
 import ./src/yields { Yield, can_tabulate, is_table, is_table_fault, tabulate }
 
@@ -79,6 +79,16 @@ export fn fill_trace(study: Study, storage: Storage, draw: Int, edit trace: [Bal
     }
   }
 
+  // Any twelve months in a row with no shortage deliver the draw, and less than 12 more.
+  claim if succeeds {
+    every first in 0..trace.size - 11 {
+      year = trace[first..first + 12]
+      if year.all(month => month.supply >= month.demand) {
+        draw <= year.sum(month => month.supply) < draw + 12
+      }
+    }
+  }
+
   // This is the trace that a yield's drought is picked from.
   claim if succeeds { trace == study.trace(study.dam_for(storage), draw) }
 
@@ -95,4 +105,5 @@ export fn fill_trace(study: Study, storage: Storage, draw: Int, edit trace: [Bal
 
   // The trace and the search step through the same months, so they count the same shortages.
   proof trace_shows_shortages(study, dam, checked_draw, trace)
+  proof full_years_deliver_the_draw(study, checked_draw, trace)
 }

@@ -1,5 +1,7 @@
 // Holds a site's checked inputs, and runs its record month by month.
 
+part proofs/study
+
 import ./balance { Balance, balance }
 import ./demand { Season, are_valid_shares, is_share_fault, read_season }
 import ./evaporation { Evaporation, are_valid_depths, is_depth_fault, read_evaporation }
@@ -38,6 +40,7 @@ pub type Study {
   pub readonly max_capacity: Volume,
 }
   claim @months.size > 0 and @evaporation.size == 12
+  claim every at, month in @months { month.calendar == (@months[0].calendar + at) % 12 }
 
 // Checks a site's inputs, and copies them.
 export fn Study.new(inputs: Inputs) -> Study fails Refusal {
