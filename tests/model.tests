@@ -9,15 +9,18 @@ import ./helpers { Site }
 
 import random
 
-const largest = 30
+// The most storage for which a test can try every volume and every draw.
+const small = 30
 
-// Makes a small site. Its area table often has shelves that dry up within a month.
-fn random_site(edit rng: random.Rng) -> Site {
-  var areas: List<AreaRow> = [AreaRow { volume: 0, area: rng.below(2) * rng.below(10) }]
+// Makes a site for storages up to `largest`. Its area table often has shelves that dry up within a
+// month.
+fn random_site(edit rng: random.Rng, largest: Int) -> Site {
+  var areas: List<AreaRow> = [AreaRow { volume: 0, area: rng.below(2) * rng.below(largest / 3) }]
   while areas[areas.size - 1].volume < largest {
     below = areas[areas.size - 1]
-    rise = if rng.below(4) == 0 { rng.below(60) } else { rng.below(8) }
-    areas.push(AreaRow { volume: below.volume + 1 + rng.below(15), area: below.area + rise })
+    rise = if rng.below(4) == 0 { rng.below(2 * largest) } else { rng.below(largest * 4 / 15) }
+    volume = below.volume + 1 + rng.below(largest / 2)
+    areas.push(AreaRow { volume, area: below.area + rise })
   }
 
   var shares = [0; 12], evaporation = [0; 12]
@@ -35,26 +38,42 @@ fn random_site(edit rng: random.Rng) -> Site {
 fn plain_loss(areas: [AreaRow], depth: Int, stored: Int) -> Int {
   upper = areas.find_where(row => row.volume > 0 and row.volume >= stored) else panic("no row")
   (a, b) = (areas[upper - 1], areas[upper])
-  weighted = a.area * (b.volume - stored) + b.area * (stored - a.volume)
-  (depth * weighted).ceil_div(1000 * (b.volume - a.volume))
+  weighted = i128(a.area) * (b.volume - stored) + i128(b.area) * (stored - a.volume)
+  divisor = 1000 * (b.volume - a.volume)
+  Int((weighted * depth + divisor - 1) / divisor)
 }
 
 // For each month and storage, the loss that leaves as much as any smaller storage is left with.
 fn plain_losses(site: Site) -> List<List<Int>> {
-  site.evaporation.map(depth => List.filled_by(largest + 1, stored => {
+  site.evaporation.map(depth => List.filled_by(small + 1, stored => {
     left = List.filled_by(stored + 1, less => less - plain_loss(site.areas, depth, less))
     stored - (left.max() else panic("there's at least one"))
   }))
 }
 
+// The same for a large reservoir. What's left is on a line between rows, so only they are tried.
+fn large_loss(site: Site, month: Int, stored: Int) -> Int {
+  smaller = site.areas.map(row => min(row.volume, stored))
+  left = smaller.map(less => less - plain_loss(site.areas, site.evaporation[month], less))
+  stored - (left.max() else panic("there's at least one"))
+}
+
 fn plain_trace(site: Site, losses: [List<Int>], storage: Storage, draw: Int) -> List<Balance> {
+  trace_with(site, storage, draw, (month, stored) => losses[month][stored])
+}
+
+fn large_trace(site: Site, storage: Storage, draw: Int) -> List<Balance> {
+  trace_with(site, storage, draw, (month, stored) => large_loss(site, month, stored))
+}
+
+fn trace_with(site: Site, storage: Storage, draw: Int, loss: fn(Int, Int) -> Int) -> List<Balance> {
   var trace = List<Balance>(), water = storage.initial
   for at, inflow in site.inflows {
     month = (site.first_month - 1 + at) % 12
     start = water
     demand = (draw * site.shares[month]).ceil_div(site.shares.sum())
     water += inflow
-    evaporation = min(losses[month][start], water)
+    evaporation = min(loss(month, start), water)
     water -= evaporation
     supply = min(demand, water)
     water -= supply
@@ -88,28 +107,28 @@ fn plain_drought(trace: [Balance], capacity: Int) -> Drought? {
   worst
 }
 
-fn random_storage(edit rng: random.Rng) -> Storage {
+fn random_storage(edit rng: random.Rng, largest: Int) -> Storage {
   capacity = rng.below(largest + 1)
   Storage { capacity, initial: if rng.below(2) == 0 { capacity } else { rng.below(capacity + 1) } }
 }
 
 test "a trace matches the plain version" (seed: Int) {
   var rng = random.new(seed)
-  site = random_site(edit rng)
-  storage = random_storage(edit rng)
+  site = random_site(edit rng, small)
+  storage = random_storage(edit rng, small)
   draw = rng.below(200)
   expect site.trace(storage, draw) == plain_trace(site, plain_losses(site), storage, draw)
 }
 
 test "a yield and its drought match those found by trying every draw" (seed: Int) {
   var rng = random.new(seed)
-  site = random_site(edit rng)
-  storage = random_storage(edit rng)
+  site = random_site(edit rng, small)
+  storage = random_storage(edit rng, small)
   target = Reliability { met: 10 - rng.below(6), out_of: 10 }
   losses = plain_losses(site)
 
   // From this draw on, each month with a share asks for more water than there can be.
-  hopeless = 2 * largest * site.shares.sum()
+  hopeless = 2 * small * site.shares.sum()
   var draw = hopeless
   loop {
     met = site.inflows.size - short_months(plain_trace(site, losses, storage, draw))
@@ -127,4 +146,30 @@ test "a yield and its drought match those found by trying every draw" (seed: Int
   expect found.short_months == short_months(site.trace(storage, draw))
   expect plain_drought(plain_trace(site, losses, storage, draw + 1), storage.capacity)
     == found.drought
+}
+
+fn is_met(target: Reliability, trace: [Balance]) -> Bool {
+  (trace.size - short_months(trace)) * target.out_of >= target.met * trace.size
+}
+
+test "a real dam's traces, yields and droughts match the plain version" (seed: Int) {
+  var rng = random.new(seed)
+  largest = each(100_000, 480_000_000, 10_000_000_000)
+  inflows = List.filled_by(120, _ => rng.below(largest) / (1 + rng.below(20)))
+  site = Site { ..random_site(edit rng, largest), inflows }
+  storages = List.filled_by(2, _ => random_storage(edit rng, largest))
+
+  // At least ten months have a demand, so these targets all have a largest draw.
+  targets =
+    [120, 119 - rng.below(4), 115 - rng.below(5)].map(met => Reliability { met, out_of: 120 })
+  for at, found in site.yields(storages, targets) {
+    (storage, target) = (storages[at / targets.size], targets[at % targets.size])
+    at_yield = large_trace(site, storage, found.draw)
+    expect site.trace(storage, found.draw) == at_yield
+    expect is_met(target, at_yield) and found.short_months == short_months(at_yield)
+
+    above_yield = large_trace(site, storage, found.draw + 1)
+    expect not is_met(target, above_yield)
+    expect plain_drought(above_yield, storage.capacity) == found.drought
+  }
 }

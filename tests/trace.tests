@@ -1,6 +1,7 @@
 import /reservoir
 import /src/balance { Balance, blank_balance }
 import /src/study { Storage }
+import /src/surface { AreaRow }
 import ./helpers { Site, full }
 
 test "a trace follows the calendar from the record's first month" {
@@ -43,4 +44,21 @@ test "an array of the wrong size is refused, and left alone" {
   study = Site { inflows: [1, 2] }.study()
   expect reservoir.fill_trace(study, full(10), 0, edit months) fails :wrong_size
   expect months.all(month => month == blank_balance)
+}
+
+test "a real dam's evaporation matches one worked out by hand" {
+  areas = [(0, 0), (200_000_000, 29_000_000), (480_000_000, 51_000_000)].map(
+    ((volume, area)) => AreaRow { volume, area }
+  )
+  site = Site {
+    inflows: [0, 0],
+    first_month: 12,
+    evaporation: [230, 0, 0, 0, 0, 0, 0, 0, 0, 0, 0, 220],
+    areas,
+  }
+
+  // December loses 0.22 m over 51 km². January begins 268,780,000 / 280,000,000 of the way up the
+  // last row, where the area is 50,118,428.57 m², and 0.23 m over that is 11,527,238.57 m³.
+  expect site.trace(full(480_000_000), 0).map(month => month.evaporation)
+    == [11_220_000, 11_527_239]
 }
