@@ -24,6 +24,12 @@ short_months() {
 test "$(short_months 226273127)" = 0
 test "$(short_months 226273128)" = 1
 
+# A record that stops in June 2018 ends in that drought, so its last entry is the one that's named.
+sed '/^2018,7,/,$d' hosts/c/sample.csv > dist/unfinished.csv
+dist/plan dist/unfinished.csv > dist/yields.txt
+grep -qxF "480000000  100/100   226273127      0  from 2014-11, dry 2018-04, not full by 2018-06" \
+  dist/yields.txt
+
 sed 50d hosts/c/sample.csv > dist/gap.csv
 if dist/plan dist/gap.csv 2> dist/refusal.txt; then exit 1; fi
 grep -qxF "plan: refused: record[48] isn't the month after the entry before it" dist/refusal.txt

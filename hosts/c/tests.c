@@ -22,6 +22,11 @@ static const reservoir_AreaRow areas[] = {
   {.volume = 2000000000, .area = 120000000},
 };
 
+static const int64_t depths[12] = {230, 190, 160, 100, 60, 45, 45, 60, 85, 135, 185, 220};
+
+// The calendar month that each record begins in, where January is 0.
+enum { OCTOBER = 9 };
+
 // Makes up a record of wet winters and dry summers, which begins in October 1920.
 static reservoir_Inflow *make_record(size_t months) {
   static const int64_t usual[12] = {4, 3, 4, 10, 30, 65, 80, 70, 40, 20, 10, 6};
@@ -31,7 +36,7 @@ static reservoir_Inflow *make_record(size_t months) {
   uint64_t seed = 1;
   int64_t wetness = 1000000;
   for (size_t at = 0; at < months; at++) {
-    int64_t elapsed = (int64_t)at + 9, month = elapsed % 12;
+    int64_t elapsed = (int64_t)at + OCTOBER, month = elapsed % 12;
     if (month == 0) {
       seed = seed * 6364136223846793005u + 1442695040888963407u;
       wetness = 200000 + (int64_t)(seed >> 33) % 1600000;
@@ -46,9 +51,9 @@ static reservoir_StudyOrRefusal make_study(const reservoir_Inflow *record, size_
   reservoir_Inputs inputs = {
     .record = {record, months},
     .shares = {{12, 11, 10, 8, 7, 6, 6, 6, 7, 8, 9, 10}},
-    .evaporation = {{230, 190, 160, 100, 60, 45, 45, 60, 85, 135, 185, 220}},
     .areas = {areas, COUNT(areas)},
   };
+  memcpy(&inputs.evaporation, depths, sizeof depths);
   return reservoir_Study_new(&inputs);
 }
 
@@ -61,26 +66,81 @@ static reservoir_Study sample_study(size_t months) {
   return made.ok;
 }
 
-// Replays a draw, checks each month's balance, and returns how many months were short.
-static int64_t replay(const reservoir_Study *study, size_t months, reservoir_Storage storage,
-                      int64_t draw) {
+// The depth times the area, rounded up. This lake has no shelf, so the loss is never cut.
+static int64_t loss_at(int64_t stored, int64_t depth) {
+  size_t upper = 1;
+  while (areas[upper].volume < stored) upper++;
+  reservoir_AreaRow a = areas[upper - 1], b = areas[upper];
+  __int128 weighted = a.area * (b.volume - stored) + b.area * (stored - a.volume);
+  int64_t divisor = 1000 * (b.volume - a.volume);
+  return (int64_t)((weighted * depth + divisor - 1) / divisor);
+}
+
+// Replays a draw, and checks each month's balance and evaporation. The caller frees the trace.
+static reservoir_Balance *checked_trace(const reservoir_Study *study, size_t months,
+                                        reservoir_Storage storage, int64_t draw) {
   reservoir_Balance *trace = malloc(months * sizeof *trace);
   EXPECT(trace);
   reservoir_NothingOrRefusal filled =
     reservoir_fill_trace(study, &storage, draw, (reservoir_MutableBalanceSlice){trace, months});
   EXPECT(filled.kind == reservoir_NothingOrRefusal_ok);
 
-  int64_t stored = storage.initial, short_months = 0;
+  int64_t stored = storage.initial;
   for (size_t at = 0; at < months; at++) {
     reservoir_Balance month = trace[at];
     EXPECT(month.start == stored);
     EXPECT(month.start + month.inflow == month.supply + month.evaporation + month.spill + month.end);
     EXPECT(0 <= month.end && month.end <= storage.capacity);
+
+    int64_t loss = loss_at(stored, depths[(at + OCTOBER) % 12]), water = stored + month.inflow;
+    EXPECT(month.evaporation == (loss < water ? loss : water));
     stored = month.end;
-    short_months += month.supply < month.demand;
   }
+  return trace;
+}
+
+// Returns how many months are short with this draw.
+static int64_t replay(const reservoir_Study *study, size_t months, reservoir_Storage storage,
+                      int64_t draw) {
+  reservoir_Balance *trace = checked_trace(study, months, storage, draw);
+  int64_t short_months = 0;
+  for (size_t at = 0; at < months; at++) short_months += trace[at].supply < trace[at].demand;
   free(trace);
   return short_months;
+}
+
+// Returns the first of the droughts with the most unmet demand at this draw.
+static reservoir_Drought worst_drought(const reservoir_Study *study, size_t months,
+                                       reservoir_Storage storage, int64_t draw) {
+  reservoir_Balance *trace = checked_trace(study, months, storage, draw);
+  reservoir_Drought worst = {0};
+  int64_t most = 0;
+  for (size_t dry = 0; dry < months; dry++) {
+    if (trace[dry].supply == trace[dry].demand) continue;
+
+    size_t first = dry, last = dry;
+    while (first > 0 && trace[first].start < storage.capacity) first--;
+    while (last < months - 1 && trace[last].end < storage.capacity) last++;
+
+    int64_t unmet = 0;
+    for (size_t at = first; at <= last; at++) unmet += trace[at].demand - trace[at].supply;
+    if (unmet > most) {
+      most = unmet;
+      worst = (reservoir_Drought){.first_month = (int64_t)first,
+                                  .dry_month = (int64_t)dry,
+                                  .last_month = (int64_t)last,
+                                  .has_refilled = trace[last].end == storage.capacity};
+    }
+    dry = last;
+  }
+  free(trace);
+  EXPECT(most > 0);
+  return worst;
+}
+
+static bool is_same_drought(reservoir_Drought a, reservoir_Drought b) {
+  return a.first_month == b.first_month && a.dry_month == b.dry_month &&
+         a.last_month == b.last_month && a.has_refilled == b.has_refilled;
 }
 
 static void test_a_trace_balances(void) {
@@ -123,6 +183,22 @@ static void test_bad_arguments_do_not_abort(void) {
                     reservoir_Refusal_bad_draw));
   EXPECT(is_refused(reservoir_fill_trace(&study, &empty, 0, nowhere),
                     reservoir_Refusal_wrong_size));
+  reservoir_drop_Study(&study);
+}
+
+static void test_a_refused_table_names_the_storage_and_is_left_alone(void) {
+  reservoir_Study study = sample_study(24);
+  reservoir_Storage second_overfull[] = {
+    {.capacity = 9, .initial = 9},
+    {.capacity = 9, .initial = 10},
+  };
+  reservoir_Reliability firm = {.met = 1, .out_of = 1};
+  reservoir_Yield table[] = {{.draw = -1}, {.draw = -1}};
+  reservoir_NothingOrRefusal filled = reservoir_fill_yield_table(
+    &study, (reservoir_StorageSlice){second_overfull, 2}, (reservoir_ReliabilitySlice){&firm, 1},
+    (reservoir_MutableYieldSlice){table, 2});
+  EXPECT(is_refused(filled, reservoir_Refusal_bad_initial) && filled.failed.bad_initial == 1);
+  EXPECT(table[0].draw == -1 && table[1].draw == -1);
   reservoir_drop_Study(&study);
 }
 
@@ -170,6 +246,7 @@ static void test_each_yield_of_a_long_record_is_the_largest_that_meets_its_targe
     EXPECT(replay(&study, MONTHS, storage, yield.draw) == yield.short_months);
     EXPECT(meets(target, yield.short_months, MONTHS));
     EXPECT(!meets(target, replay(&study, MONTHS, storage, yield.draw + 1), MONTHS));
+    EXPECT(is_same_drought(yield.drought, worst_drought(&study, MONTHS, storage, yield.draw + 1)));
   }
   reservoir_drop_Study(&study);
 }
@@ -188,7 +265,8 @@ static void test_threads_may_share_a_study(void) {
     EXPECT(pthread_join(threads[i], NULL) == 0);
     for (size_t at = 0; at < COUNT(alone.table); at++) {
       EXPECT(together[i].table[at].draw == alone.table[at].draw);
-      EXPECT(together[i].table[at].drought.dry_month == alone.table[at].drought.dry_month);
+      EXPECT(together[i].table[at].short_months == alone.table[at].short_months);
+      EXPECT(is_same_drought(together[i].table[at].drought, alone.table[at].drought));
     }
   }
   reservoir_drop_Study(&study);
@@ -198,6 +276,7 @@ int main(void) {
   test_a_trace_balances();
   test_a_missing_month_is_refused();
   test_bad_arguments_do_not_abort();
+  test_a_refused_table_names_the_storage_and_is_left_alone();
   test_each_yield_of_a_long_record_is_the_largest_that_meets_its_target();
   test_threads_may_share_a_study();
   return 0;
