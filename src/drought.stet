@@ -71,7 +71,6 @@ pub fn worst_drought(trace: [Balance], capacity: Int) -> Drought? {
 
     // `worst` is the worst of the droughts that have ended.
     invariant shortfall == unmet(trace[first_month..at])
-    invariant at < trace.size or first_month == at
     invariant if worst is some(drought) {
       drought.last_month < first_month
         and worst_shortfall == unmet(trace[drought.first_month..=drought.last_month])

@@ -54,6 +54,8 @@ pub fn Evaporation.new(surface: Surface, depth: Depth) -> Evaporation {
   for at, level in surface.levels {
     invariant points.size == at and are_in_order(points)
     invariant most_left == if at == 0 { -max_volume } else { points[at - 1].most_left }
+
+    // This is what ties the points to the caller's table.
     invariant are_points_of(points, surface.rows(), depth)
 
     litres = level.area * depth

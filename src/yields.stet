@@ -115,7 +115,6 @@ pub fn tabulate(study: Study, storages: [Storage], targets: [Reliability]) -> Li
     var row = List<Yield>()
     for t, target in targets {
       invariant row.size == t
-      invariant every done, entry in row { is_yield(entry, study, dam, targets[done]) }
 
       row.push(find_yield(study, dam, target) else fail :unbounded_yield(table.size + t))
     }

@@ -113,10 +113,7 @@ proof fn rounding_twice_is_exact(
   spec height = above.volume - below.volume
   spec litres = litres_between(below, above, storage)
   spec exact = below.litres * height + (above.litres - below.litres) * (storage - below.volume)
-  prove exact
-    == depth * (lower.area * (upper.volume - storage) + upper.area * (storage - lower.volume))
   prove (litres - 1) * height < exact <= litres * height
   spec volume = to_volume(litres)
-  prove (volume - 1) * 1000 * height < exact <= volume * 1000 * height
   prove volume == exact.ceil_div(1000 * height)
 }

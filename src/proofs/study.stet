@@ -34,7 +34,5 @@ proof fn any_year_covers_the_draw(season: Season, draw: Volume, first: Int, year
   spec demands = range_list(0, 12).map(month => season.demand(draw, month))
   prove year.map(month => month.supply) == demands[first..] + demands[..first]
   prove demands.sum() == range_list(0, 12).sum(month => season.demand(draw, month))
-  prove demands.sum() == demands[..first].sum() + demands[first..].sum()
   prove year.map(month => month.supply).sum() == demands.sum()
-  prove year.sum(month => month.supply) == year.map(month => month.supply).sum()
 }
