@@ -21,6 +21,9 @@
 5. A year with no shortage delivers at least the water that was promised.
 6. A sequence with a missing month is refused.
 7. A bad number is refused with a reason. It never stops our program, or half fills a table.
+8. A refusal names something that's really wrong, at the first bad entry of that array.
+9. Evaporation comes from the depths and the area table that we gave.
+10. A yield's drought is the worst one at one unit more, and its months are inside our record.
 
 ## Other rules
 - A negative inflow is taken for a missing reading, such as -9999, and is refused. So is a negative
@@ -36,6 +39,7 @@
 - If a target is so low that even a draw of 10^15 meets it, the whole table is refused, and the
   refusal names that entry. That happens when every month with a demand is allowed to be short.
 - If droughts tie, the earliest is critical. One that the record ends in is marked as not refilled.
+- A capacity of 0 is always full, so each short month is then a drought of its own.
 - An array to fill must have exactly the right size.
 - Volumes, draws and shares go up to 10^15, areas to 10^12, and evaporation to 10^6 mm a month, so
   that the arithmetic fits in 64 bits.

@@ -81,20 +81,36 @@ the record. Nine entries on 100,000 years took 6 to 8 s and 115 MB.
 For every input:
 - Every month of a trace balances exactly, and starts where the last one ended. Storage stays
   between zero and capacity. Only an empty reservoir is short, and only a full one spills.
+- A month's evaporation is your depth for that calendar month times your table's area at the
+  starting storage, rounded up, and no more than the water that's there. It's cut only if the table
+  has a shelf that's shallower than that depth, and then just enough that a fuller reservoir isn't
+  left with less. src/loss_rule.stet states the rule.
 - Every yield meets its target when it's replayed, with the number of short months that the table
   gives. No larger draw meets it, up to the limit of 10^15.
-- The twelve months' demands add up to at least the draw, and to less than 12 cubic metres more.
+- Every entry's drought is in the trace that you get by drawing one cubic metre more than the yield.
+  No drought there has more unmet demand, and no earlier one has as much. Its three months are in
+  order, and each is an index into your record.
+- Any twelve months in a row with no shortage deliver at least the draw, and less than 12 cubic
+  metres more.
 - A record is refused if a month inside it is missing, repeated, out of order or has a negative
   inflow. Valid inputs are accepted, and a refused call leaves your array as it was.
+- A refusal's reason is true of your input, and its index is that of the first bad entry in the
+  array that it names. If several things are wrong, the proofs don't say which reason you get.
 - No number in a record, site, storage, target or draw makes the library overflow or abort.
 
+The proofs stop at the library's Stet functions, and don't cover the code that passes values to and
+from C. They show that the library follows the model above, and not that the model suits your dam.
+None of these rules rests on checking an answer at run time.
+
 ## What's only tested
-- The amount that evaporates, and which drought is reported as critical. Both are compared with a
-  plain version that tries every draw on small random sites. The proofs above hold for the
-  evaporation that the library works out.
-- Which reason and index a refusal gives.
-- The calls from C, including on 10,000 years and from several threads at once, and the sample
-  program.
+- The words of each refusal's message.
+- The calls from C. Yields, droughts and evaporation on 10,000 years are checked by sums done in C,
+  and several threads share a study.
+- The sample program. Its table is compared with one that it printed earlier.
+
+A claim can be misstated, so the tests also compare traces, yields and droughts with a plain
+version. It tries every draw on reservoirs of up to 30 cubic metres, and replays the yield and one
+unit more on those of up to 10^10.
 
 Your program has to pass true pointers and sizes, and only studies and refusals that the library
 made. Running out of memory aborts it, unless the call is made inside `reservoir_TRY`, which
