@@ -33,3 +33,17 @@ grep -qxF "480000000  100/100   226273127      0  from 2014-11, dry 2018-04, not
 sed 50d hosts/c/sample.csv > dist/gap.csv
 if dist/plan dist/gap.csv 2> dist/refusal.txt; then exit 1; fi
 grep -qxF "plan: refused: record[48] isn't the month after the entry before it" dist/refusal.txt
+
+# The rows from 2015 on hold the critical drought. If they can't be read, there must be no table.
+expect_unreadable_2015() {
+  if dist/plan "$1" 2> dist/refusal.txt; then exit 1; fi
+  grep -qxF "plan: $1: line 74 isn't three whole numbers" dist/refusal.txt
+}
+
+# They were appended from a file whose lines end in a bare carriage return.
+{ sed 73q hosts/c/sample.csv; sed 1,73d hosts/c/sample.csv | tr '\n' '\r'; } > dist/appended.csv
+expect_unreadable_2015 dist/appended.csv
+
+# They were lost in a crash, which left zero bytes in their place.
+{ sed 73q hosts/c/sample.csv; head -c 2000 /dev/zero; } > dist/zeroed.csv
+expect_unreadable_2015 dist/zeroed.csv
