@@ -106,7 +106,8 @@ None of these rules rests on checking an answer at run time.
 - The words of each refusal's message.
 - The calls from C. Yields, droughts and evaporation on 10,000 years are checked by sums done in C,
   and several threads share a study.
-- The sample program. Its table is compared with one that it printed earlier.
+- The sample program. Its table is compared with one that it printed earlier, and it has to refuse
+  a file that it can't read in full.
 
 A claim can be misstated, so the tests also compare traces, yields and droughts with a plain
 version. It tries every draw on reservoirs of up to 30 cubic metres, and replays the yield and one

@@ -66,19 +66,27 @@ static reservoir_InflowSlice read_record(const char *path) {
   reservoir_Inflow *months = NULL;
   size_t size = 0, room = 0, line_room = 0;
   char *line = NULL;
-  for (bool is_first = true; getline(&line, &line_room, file) >= 0; is_first = false) {
-    line[strcspn(line, "\r\n")] = '\0';
-    if (is_first) {
-      if (strcmp(line, HEADING) != 0) stop(path, "expected the heading " HEADING);
+  ssize_t length;
+  for (size_t number = 1; (length = getline(&line, &line_room, file)) >= 0; number++) {
+    while (length > 0 && (line[length - 1] == '\n' || line[length - 1] == '\r')) length--;
+    line[length] = '\0';
+
+    // A zero byte would hide the rest of its line.
+    bool is_text = strlen(line) == (size_t)length;
+    if (number == 1) {
+      if (!is_text || strcmp(line, HEADING) != 0) stop(path, "expected the heading " HEADING);
       continue;
     }
-    if (line[0] == '\0') continue;
+    if (length == 0) continue;
 
     if (size == room) {
       room = 2 * room + 1200;
       if (!(months = realloc(months, room * sizeof *months))) stop(path, "out of memory");
     }
-    if (!read_inflow(line, &months[size++])) stop(line, "expected three whole numbers");
+    if (!is_text || !read_inflow(line, &months[size++])) {
+      fprintf(stderr, "plan: %s: line %zu isn't three whole numbers\n", path, number);
+      exit(1);
+    }
   }
   if (!feof(file)) stop(path, strerror(errno));
 
