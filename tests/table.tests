@@ -37,6 +37,15 @@ test "a bad initial volume is refused by its storage's index" {
   expect dry_spell.yields(storages, [percent(100), percent(80)]) fails :bad_initial(at)
 }
 
+test "a bad storage is refused before any yield is searched for" {
+  // A search would find that the first entry has no largest draw, and refuse that instead.
+  site = Site { ..dry_spell, shares: [1, 0, 0, 0, 0, 0, 0, 0, 0, 0, 0, 0] }
+  overfull = Storage { capacity: 90, initial: 91 }
+  expect site.yields([full(90)], [percent(50)]) fails :unbounded_yield(0)
+  expect site.yields([full(90), full(1001)], [percent(50)]) fails :bad_capacity(1)
+  expect site.yields([full(90), overfull], [percent(50)]) fails :bad_initial(1)
+}
+
 test "a yield with no limit is refused by its index in the table, and not in its row" {
   // Only the full reservoir can supply the largest draw for a month, which is enough for 50%.
   areas = [AreaRow { volume: 0, area: 0 }, AreaRow { volume: max_volume, area: 0 }]
