@@ -6,7 +6,7 @@ must not panic
 import ./src/balance { Balance }
 import ./src/refusal { Refusal }
 import ./src/reliability { Reliability }
-import ./src/search { shortages, trace_shows_shortages }
+import ./src/search { largest_draw, shortages, trace_shows_shortages }
 import ./src/study { Storage, Study, full_years_deliver_the_draw }
 import ./src/units { Volume, max_volume }
 import ./src/yields { Yield, can_tabulate, is_table, is_table_fault, tabulate }
@@ -41,6 +41,13 @@ export fn fill_yield_table(
       :wrong_size => table.size != storages.size * targets.size
       else => is_table_fault(refusal, study, storages, targets)
     }
+  }
+
+  // A sweep can take minutes, so none of it is done for arguments that will be refused.
+  claim before largest_draw(_, _, _) {
+    (old table).size == storages.size * targets.size
+      and storages.all(storage => study.allows(storage))
+      and targets.all(target => 0 < target.met <= target.out_of)
   }
 
   if storages.size.checked_mul(targets.size) != table.size { fail :wrong_size }
