@@ -86,9 +86,7 @@ pub spec fn is_table_fault(
 ) -> Bool {
   match refusal {
     :bad_target(t) => targets.find_where(target => not 0 < target.met <= target.out_of) == t
-    :bad_capacity(s) | :bad_initial(s) => 0 <= s < storages.size
-      and can_tabulate(study, storages[..s], targets)
-      and study.is_storage_fault(refusal, storages[s], s)
+    :bad_capacity(_) | :bad_initial(_) => is_first_storage_fault(refusal, study, storages)
     :unbounded_yield(at) => any s, storage in storages {
       can_tabulate(study, storages[..s], targets)
         and study.allows(storage)
@@ -99,6 +97,25 @@ pub spec fn is_table_fault(
   }
 }
 
+spec fn is_first_storage_fault(refusal: Refusal, study: Study, storages: [Storage]) -> Bool {
+  storages.find_where(storage => not study.allows(storage)) is some(s)
+    and study.is_storage_fault(refusal, storages[s], s)
+}
+
+fn read_storages(study: Study, storages: [Storage]) -> List<Dam> fails Refusal {
+  claim succeeds == storages.all(storage => study.allows(storage))
+  claim if succeeds {
+    result.size == storages.size and every s, dam in result { dam == study.dam_for(storages[s]) }
+  }
+
+  claim if fails refusal { is_first_storage_fault(refusal, study, storages) }
+
+  var dams = List<Dam>()
+  for s, storage in storages { dams.push(study.read_storage(storage, s)) }
+
+  dams
+}
+
 pub fn tabulate(study: Study, storages: [Storage], targets: [Reliability]) -> List<Yield>
     fails Refusal {
   claim succeeds == can_tabulate(study, storages, targets)
@@ -107,11 +124,12 @@ pub fn tabulate(study: Study, storages: [Storage], targets: [Reliability]) -> Li
 
   if targets.find_where(target => not target.is_valid()) is some(at) { fail :bad_target(at) }
 
+  dams = read_storages(study, storages)
+
   var table = List<Yield>()
-  for s, storage in storages {
+  for s, dam in dams {
     invariant is_table(table, study, storages[..s], targets)
 
-    dam = study.read_storage(storage, s)
     var row = List<Yield>()
     for t, target in targets {
       invariant row.size == t
