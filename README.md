@@ -72,7 +72,12 @@ Each month, the inflow is added to storage, and then:
 A month is *short* if its supply is less than its demand. A target of 98 out of 100 allows 2% of the
 record's months to be short. A *drought* runs from when the reservoir was last full until it's full
 again. The *critical* one has the greatest shortfall when one cubic metre more than the yield is
-drawn. NOTES.md has the finer rules, and the questions that the brief left open.
+drawn.
+
+A yield holds for one run through your record, which may end with the reservoir empty. So a short
+record, or one that ends in a drought, can give more than the river sustains. Below 100%, nothing
+limits how little a short month delivers. NOTES.md has examples of both, the finer rules, and the
+questions that the brief left open.
 
 One entry of a table takes about 0.07 s on a record of 10,000 years, and the time grows in step with
 the record. Nine entries on 100,000 years took 6 to 8 s and 115 MB.
@@ -93,14 +98,18 @@ For every input:
 - Any twelve months in a row with no shortage deliver at least the draw, and less than 12 cubic
   metres more.
 - A record is refused if a month inside it is missing, repeated, out of order or has a negative
-  inflow. Valid inputs are accepted, and a refused call leaves your array as it was.
+  inflow. Months that are missing from either end can't be noticed.
+- Inputs within the limits in NOTES.md are accepted, unless a target is so low that even a draw of
+  10^15 meets it. That refuses the whole table. A refused call leaves your array as it was.
+- A bad storage, target or table size is refused before any yield is searched for.
 - A refusal's reason is true of your input, and its index is that of the first bad entry in the
   array that it names. If several things are wrong, the proofs don't say which reason you get.
 - No number in a record, site, storage, target or draw makes the library overflow or abort.
 
 The proofs stop at the library's Stet functions, and don't cover the code that passes values to and
 from C. They show that the library follows the model above, and not that the model suits your dam.
-None of these rules rests on checking an answer at run time.
+None of these rules rests on checking an answer at run time. That the limits have the values in
+NOTES.md is only tested.
 
 ## What's only tested
 - The words of each refusal's message.
