@@ -55,6 +55,7 @@ pub fn worst_drought(trace: [Balance], capacity: Int) -> Drought? {
   var worst: Drought? = none, worst_shortfall: i128 = 0
   var first_month = 0, dry_month = 0, shortfall: i128 = 0
   for at, month in trace {
+    // A month adds less than 2^64 to the shortfall, which is why an i128 is enough.
     invariant 0 <= first_month <= at and 0 <= shortfall <= at * (1 << 64)
     invariant at == trace.size or first_month == 0 or trace[first_month - 1].end == capacity
     invariant every i in first_month..at { trace[i].end != capacity }
