@@ -47,3 +47,8 @@ expect_unreadable_2015 dist/appended.csv
 # They were lost in a crash, which left zero bytes in their place.
 { sed 73q hosts/c/sample.csv; head -c 2000 /dev/zero; } > dist/zeroed.csv
 expect_unreadable_2015 dist/zeroed.csv
+
+# A spreadsheet's "CSV UTF-8" begins with a byte-order mark.
+{ printf '\357\273\277'; cat hosts/c/sample.csv; } > dist/marked.csv
+dist/plan dist/marked.csv > dist/yields.txt
+diff test/sample-yields.txt dist/yields.txt
