@@ -1,12 +1,15 @@
 #!/usr/bin/env python3
 # Puts every byte at every place in a record's rows. The planner may refuse such a file, but if it
 # accepts one, its trace has to hold exactly the file's numbers, with nothing else left unread.
+# It also tries the forms that real files come in, and a byte-order mark at every place.
 import re
 import subprocess
 import tempfile
+from itertools import product
 
 HEADING = b"year,month,inflow\n"
 ROWS = b"7,1,50\n7,2,60\n"
+MARK = "\N{BYTE ORDER MARK}".encode()
 
 
 def build(folder):
@@ -37,11 +40,17 @@ def numbers_in(rows):
 with tempfile.TemporaryDirectory() as folder:
     build(folder)
 
-    # Refusing everything won't do. These are the line endings that real files have.
-    for ending in [b"\n", b"\r\n", b"\r\r\n", b"\n\n"]:
-        whole = (HEADING + ROWS).replace(b"\n", ending)
+    # Refusing everything won't do. These are the beginnings and line endings that real files have.
+    for beginning, ending in product([b"", MARK], [b"\n", b"\r\n", b"\r\r\n", b"\n\n"]):
+        whole = beginning + (HEADING + ROWS).replace(b"\n", ending)
         for contents in [whole, whole.rstrip()]:
             assert numbers_read(folder, contents) == numbers_in(ROWS), contents
+
+        # Only one whole mark, at the very start, is accepted.
+        for at, mark in product(range(len(whole) + 1), [MARK, MARK[:1], MARK[:2], MARK[1:]]):
+            contents = whole[:at] + mark + whole[at:]
+            expected = numbers_in(ROWS) if (beginning, at, mark) == (b"", 0, MARK) else None
+            assert numbers_read(folder, contents) == expected, contents
 
     misread = []
     for at in range(len(ROWS) + 1):
