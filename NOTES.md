@@ -62,6 +62,7 @@ otherwise. Its yield at 100% is 226 million, and its mean inflow is 371 million.
   refilled even if it's the record's last.
 - The sample program skips blank lines, and refuses any other line that isn't three whole numbers.
   Lines end in a line feed, with or without carriage returns before it. The last needn't have one.
+  The file may begin with one UTF-8 byte-order mark. A mark anywhere else is refused.
 - An array to fill must have exactly the right size.
 - Volumes, draws and shares go up to 10^15, areas to 10^12, and evaporation to 10^6 mm a month, so
   that the arithmetic fits in 64 bits.

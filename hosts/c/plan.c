@@ -15,6 +15,9 @@
 #define COUNT(array) (sizeof(array) / sizeof *(array))
 #define HEADING "year,month,inflow"
 
+// A spreadsheet begins a file with this when it saves it as "CSV UTF-8".
+#define BYTE_ORDER_MARK "\xEF\xBB\xBF"
+
 static const reservoir_AreaRow areas[] = {
   {.volume = 0, .area = 0},
   {.volume = 50000000, .area = 11000000},
@@ -74,7 +77,8 @@ static reservoir_InflowSlice read_record(const char *path) {
     // A zero byte would hide the rest of its line.
     bool is_text = strlen(line) == (size_t)length;
     if (number == 1) {
-      if (!is_text || strcmp(line, HEADING) != 0) stop(path, "expected the heading " HEADING);
+      bool is_heading = strcmp(line, HEADING) == 0 || strcmp(line, BYTE_ORDER_MARK HEADING) == 0;
+      if (!is_text || !is_heading) stop(path, "expected the heading " HEADING);
       continue;
     }
     if (length == 0) continue;
