@@ -20,6 +20,8 @@ pub data Inputs {
   evaporation: [Int; 12],
   // The surface area at each volume, from empty to at least the largest capacity of interest.
   areas: [AreaRow],
+  // Whether the record is run just once, for a short outlook from today's storage.
+  is_run_once: Bool = false,
 }
 
 // A size of reservoir to try, in cubic metres.
@@ -38,6 +40,7 @@ pub type Study {
   pub readonly season: Season,
   pub readonly evaporation: List<Evaporation>,
   pub readonly max_capacity: Volume,
+  pub readonly is_run_once: Bool,
 }
   claim @months.size > 0 and @evaporation.size == 12
   claim every at, month in @months { month.calendar == (@months[0].calendar + at) % 12 }
@@ -50,6 +53,7 @@ export fn Study.new(inputs: Inputs) -> Study fails Refusal {
       and is_valid_table(inputs.areas)
       and are_valid_depths(inputs.evaporation))
   claim if succeeds { is_copy_of(result.months, inputs.record) }
+  claim if succeeds { result.is_run_once == inputs.is_run_once }
   claim if succeeds {
     every month in 0..12 { result.season.shares[month] == inputs.shares[month] }
   }
@@ -75,7 +79,13 @@ export fn Study.new(inputs: Inputs) -> Study fails Refusal {
   season = read_season(inputs.shares)
   surface = read_surface(inputs.areas)
   evaporation = read_evaporation(surface, inputs.evaporation)
-  Study { months, season, evaporation, max_capacity: surface.top() }
+  Study {
+    months,
+    season,
+    evaporation,
+    max_capacity: surface.top(),
+    is_run_once: inputs.is_run_once,
+  }
 }
 
 pub spec fn Study.allows(self, storage: Storage) -> Bool {

@@ -22,7 +22,7 @@ def numbers_read(folder, contents):
     """Returns each month's year, month and inflow in one list, or None if the file is refused."""
     with open(f"{folder}/record.csv", "wb") as file:
         file.write(contents)
-    run = subprocess.run([f"{folder}/plan", file.name, "0", "0"], capture_output=True)
+    run = subprocess.run([f"{folder}/plan", "--once", file.name, "0", "0"], capture_output=True)
     if run.returncode != 0:
         assert (run.returncode, run.stdout, run.stderr[:6]) == (1, b"", b"plan: "), (contents, run)
         return None

@@ -13,8 +13,35 @@ compile tests
 dist/tests
 
 compile plan
-dist/plan hosts/c/sample.csv > dist/yields.txt
-diff test/sample-yields.txt dist/yields.txt
+
+# A spreadsheet's "CSV UTF-8" begins with a byte-order mark.
+{ printf '\357\273\277'; cat hosts/c/sample.csv; } > dist/marked.csv
+
+for record in hosts/c/sample.csv dist/marked.csv; do
+  for option in "" --once; do
+    dist/plan $option "$record" > dist/yields.txt
+    diff test/sample-yields.txt dist/yields.txt
+  done
+done
+
+# Prints the largest dam's yield at 100%.
+firm_yield() {
+  dist/plan "$@" | awk '$1 == 480000000 && $2 == "100/100" { print $3 }'
+}
+
+# Prints the storage that the largest dam's trace starts with, at the whole sample's firm yield.
+trace_start() {
+  dist/plan "$@" 480000000 226273127 | awk -F, 'NR == 2 { print $2 }'
+}
+
+grep -E '^(year|201[5-7]),' hosts/c/sample.csv > dist/drought.csv
+sed '/^2018,1,/,$d' hosts/c/sample.csv > dist/to-2017.csv
+grep -E '^(year|2009,7),' hosts/c/sample.csv > dist/july.csv
+
+test "$(firm_yield --once dist/drought.csv)" = 270796871
+test "$(firm_yield --once dist/to-2017.csv)" = 257411283
+test "$(firm_yield --once dist/july.csv)" = 9976700000
+test "$(trace_start --once hosts/c/sample.csv)" = 480000000
 
 # The table's firm yield for the largest dam has no short month, and one unit more has one.
 short_months() {
@@ -26,7 +53,7 @@ test "$(short_months 226273128)" = 1
 
 # A record that stops in June 2018 ends in that drought, so its last entry is the one that's named.
 sed '/^2018,7,/,$d' hosts/c/sample.csv > dist/unfinished.csv
-dist/plan dist/unfinished.csv > dist/yields.txt
+dist/plan --once dist/unfinished.csv > dist/yields.txt
 grep -qxF "480000000  100/100   226273127      0  from 2014-11, dry 2018-04, not full by 2018-06" \
   dist/yields.txt
 
@@ -47,8 +74,3 @@ expect_unreadable_2015 dist/appended.csv
 # They were lost in a crash, which left zero bytes in their place.
 { sed 73q hosts/c/sample.csv; head -c 2000 /dev/zero; } > dist/zeroed.csv
 expect_unreadable_2015 dist/zeroed.csv
-
-# A spreadsheet's "CSV UTF-8" begins with a byte-order mark.
-{ printf '\357\273\277'; cat hosts/c/sample.csv; } > dist/marked.csv
-dist/plan dist/marked.csv > dist/yields.txt
-diff test/sample-yields.txt dist/yields.txt

@@ -9,13 +9,15 @@ import /src/study { Inputs, Storage, Study }
 import /src/surface { AreaRow }
 import /src/yields { Yield }
 
-// A site as a test describes it. By default demand is even, and nothing evaporates.
+// A site as a test describes it. By default demand is even, nothing evaporates, and the record is
+// run once, so that a few months will do.
 pub data Site {
   inflows: List<Int>,
   first_month: Int = 1,
   shares: [Int; 12] = [1; 12],
   evaporation: [Int; 12] = [0; 12],
   areas: List<AreaRow> = [AreaRow { volume: 0, area: 0 }, AreaRow { volume: 1000, area: 1000 }],
+  is_run_once: Bool = true,
 }
 
 pub fn Site.study(self) -> Study {
@@ -24,7 +26,13 @@ pub fn Site.study(self) -> Study {
     Inflow { year: 2000 + elapsed / 12, month: elapsed % 12 + 1, volume: @inflows[at] }
   })
 
-  Study(Inputs { record, shares: @shares, evaporation: @evaporation, areas: @areas })
+  Study(Inputs {
+    record,
+    shares: @shares,
+    evaporation: @evaporation,
+    areas: @areas,
+    is_run_once: @is_run_once,
+  })
 }
 
 pub fn Site.trace(self, storage: Storage, draw: Int) -> List<Balance> {

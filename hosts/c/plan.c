@@ -1,7 +1,7 @@
 // A small planning program for a made-up dam with wet winters and dry summers.
 //
-//   plan RECORD.csv                  prints a table of yields
-//   plan RECORD.csv CAPACITY DRAW    prints the storage trace for that draw, as CSV
+//   plan [--once] RECORD.csv                  prints a table of yields
+//   plan [--once] RECORD.csv CAPACITY DRAW    prints the storage trace for that draw, as CSV
 //
 // The record has a heading, and then a line of year,month,inflow for each month.
 #include <errno.h>
@@ -150,16 +150,23 @@ static void print_trace(const reservoir_Study *study, reservoir_InflowSlice reco
 }
 
 int main(int argc, char **argv) {
+  bool is_run_once = argc > 1 && strcmp(argv[1], "--once") == 0;
+  if (is_run_once) {
+    argc--;
+    argv++;
+  }
+
   int64_t capacity = 0, draw = 0;
   bool wants_trace =
     argc == 4 && read_number(argv[2], '\0', &capacity) && read_number(argv[3], '\0', &draw);
-  if (argc != 2 && !wants_trace) stop("usage", "plan RECORD.csv [CAPACITY DRAW]");
+  if (argc != 2 && !wants_trace) stop("usage", "plan [--once] RECORD.csv [CAPACITY DRAW]");
 
   reservoir_Inputs inputs = {
     .record = read_record(argv[1]),
     .shares = {{12, 11, 10, 8, 7, 6, 6, 6, 7, 8, 9, 10}},
     .evaporation = {{230, 190, 160, 100, 60, 45, 45, 60, 85, 135, 185, 220}},
     .areas = {areas, COUNT(areas)},
+    .is_run_once = is_run_once,
   };
   reservoir_StudyOrRefusal study = reservoir_Study_new(&inputs);
   if (study.kind == reservoir_StudyOrRefusal_failed) refuse(&study.failed);

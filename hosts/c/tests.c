@@ -27,6 +27,9 @@ static const int64_t depths[12] = {230, 190, 160, 100, 60, 45, 45, 60, 85, 135, 
 // The calendar month that each record begins in, where January is 0.
 enum { OCTOBER = 9 };
 
+// The kind of record that the tests are being run with.
+static bool is_run_once = true;
+
 // Makes up a record of wet winters and dry summers, which begins in October 1920.
 static reservoir_Inflow *make_record(size_t months) {
   static const int64_t usual[12] = {4, 3, 4, 10, 30, 65, 80, 70, 40, 20, 10, 6};
@@ -52,6 +55,7 @@ static reservoir_StudyOrRefusal make_study(const reservoir_Inflow *record, size_
     .record = {record, months},
     .shares = {{12, 11, 10, 8, 7, 6, 6, 6, 7, 8, 9, 10}},
     .areas = {areas, COUNT(areas)},
+    .is_run_once = is_run_once,
   };
   memcpy(&inputs.evaporation, depths, sizeof depths);
   return reservoir_Study_new(&inputs);
