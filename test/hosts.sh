@@ -43,6 +43,17 @@ test "$(firm_yield --once dist/to-2017.csv)" = 257411283
 test "$(firm_yield --once dist/july.csv)" = 9976700000
 test "$(trace_start --once hosts/c/sample.csv)" = 480000000
 
+test "$(firm_yield dist/drought.csv)" = 137853214
+test "$(firm_yield dist/to-2017.csv)" = 226844410
+test "$(trace_start hosts/c/sample.csv)" = 444818299
+
+# Only whole years can repeat.
+sed '$d' hosts/c/sample.csv > dist/to-november.csv
+for record in dist/july.csv dist/to-november.csv; do
+  if dist/plan "$record" 2> dist/refusal.txt; then exit 1; fi
+  grep -qF "give whole years or ask for one run" dist/refusal.txt
+done
+
 # The table's firm yield for the largest dam has no short month, and one unit more has one.
 short_months() {
   dist/plan hosts/c/sample.csv 480000000 "$1" | awk -F, 'NR > 1 && $5 < $4 { n++ } END { print n + 0 }'
