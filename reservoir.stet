@@ -6,6 +6,7 @@ must not panic
 import ./src/balance { Balance }
 import ./src/refusal { Refusal }
 import ./src/reliability { Reliability }
+import ./src/runs { Runs, lowest_run, run_after }
 import ./src/search { largest_draw, shortages, trace_shows_shortages }
 import ./src/study { Storage, Study, full_years_deliver_the_draw }
 import ./src/units { Volume, max_volume }
@@ -24,6 +25,15 @@ export fn fill_yield_table(
     == (table.size == storages.size * targets.size and can_tabulate(study, storages, targets))
   claim if fails { table == old table }
   claim if succeeds { is_table(table, study, storages, targets) }
+
+  // Unless the record is run once, what's promised in full is no more than the river brings.
+  claim if succeeds and not study.is_run_once {
+    every entry in table {
+      if entry.short_months == 0 {
+        entry.draw * (study.months.size / 12) <= study.months.sum(month => month.inflow)
+      }
+    }
+  }
 
   // A caller can index its record by any of a drought's months.
   claim if succeeds {
@@ -76,13 +86,35 @@ export fn fill_trace(study: Study, storage: Storage, draw: Int, edit trace: [Bal
     every at, month in trace {
       month.is_sound(storage.capacity)
         and month.wastes_nothing(storage.capacity)
-        and month.start == (if at == 0 { storage.initial } else { trace[at - 1].end })
+        and (at == 0 or month.start == trace[at - 1].end)
         and month.inflow == study.months[at].inflow
         and month.demand == study.season.demand(draw, study.months[at].calendar)
         and month.evaporation == min(
           study.evaporation[study.months[at].calendar].loss(month.start),
           month.start + month.inflow,
         )
+    }
+  }
+
+  // The trace is a run that really happens, and no run begins lower.
+  claim if succeeds {
+    any runs: Runs {
+      trace[0].start == run_after(study, study.dam_for(storage), draw, runs.count).initial
+    }
+  }
+
+  claim if succeeds {
+    every runs: Runs {
+      trace[0].start <= run_after(study, study.dam_for(storage), draw, runs.count).initial
+    }
+  }
+
+  // One run begins with the initial volume. A record that repeats gives back what it takes out.
+  claim if succeeds {
+    if study.is_run_once {
+      trace[0].start == storage.initial
+    } else {
+      trace[0].start <= trace[trace.size - 1].end
     }
   }
 
@@ -97,12 +129,14 @@ export fn fill_trace(study: Study, storage: Storage, draw: Int, edit trace: [Bal
   }
 
   // This is the trace that a yield's drought is picked from.
-  claim if succeeds { trace == study.trace(study.dam_for(storage), draw) }
+  claim if succeeds {
+    trace == study.trace(lowest_run(study, study.dam_for(storage), draw), draw)
+  }
 
   // These are the short months that a yield's target is judged by.
   claim if succeeds {
     trace.count(month => month.supply < month.demand)
-      == shortages(study, study.dam_for(storage), draw)
+      == shortages(study, lowest_run(study, study.dam_for(storage), draw), draw)
   }
 
   dam = study.read_storage(storage, 0)

@@ -43,12 +43,14 @@ pub type Study {
   pub readonly is_run_once: Bool,
 }
   claim @months.size > 0 and @evaporation.size == 12
+  claim @is_run_once or @months.size % 12 == 0
   claim every at, month in @months { month.calendar == (@months[0].calendar + at) % 12 }
 
 // Checks a site's inputs, and copies them.
 export fn Study.new(inputs: Inputs) -> Study fails Refusal {
   claim succeeds
     == (is_complete(inputs.record)
+      and (inputs.is_run_once or inputs.record.size % 12 == 0)
       and are_valid_shares(inputs.shares)
       and is_valid_table(inputs.areas)
       and are_valid_depths(inputs.evaporation))

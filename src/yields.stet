@@ -4,6 +4,7 @@ import ./balance { blank_balance }
 import ./drought { Drought, worst_drought }
 import ./refusal { Refusal }
 import ./reliability { Reliability }
+import ./runs { Runs, lowest_run, run_after }
 import ./search { largest_draw, shortages }
 import ./study { Dam, Storage, Study }
 import ./units { Volume, max_volume }
@@ -12,15 +13,20 @@ import ./units { Volume, max_volume }
 pub data Yield {
   // The most cubic metres a year that can be drawn while meeting the target.
   draw: Int,
-  // How many of the record's months are short with that draw.
+  // How many months are short in that draw's trace.
   short_months: Int,
   // The critical drought: the one with the greatest shortfall if one cubic metre more is drawn.
   drought: Drought,
 }
 
-// Whether replaying the record with this draw meets the target.
+// Whether every run of the record with this draw meets the target, each counted on its own.
 pub spec fn meets(study: Study, dam: Dam, draw: Volume, target: Reliability) -> Bool {
-  target.is_met(shortages(study, dam, draw), study.months.size)
+  every runs: Runs {
+    target.is_met(
+      shortages(study, run_after(study, dam, draw, runs.count), draw),
+      study.months.size,
+    )
+  }
 }
 
 // Whether the entry's draw meets the target, no larger one does, and its drought is the worst one
@@ -28,9 +34,12 @@ pub spec fn meets(study: Study, dam: Dam, draw: Volume, target: Reliability) -> 
 pub spec fn is_yield(entry: Yield, study: Study, dam: Dam, target: Reliability) -> Bool {
   0 <= entry.draw < max_volume
     and meets(study, dam, entry.draw, target)
-    and entry.short_months == shortages(study, dam, entry.draw)
+    and entry.short_months == shortages(study, lowest_run(study, dam, entry.draw), entry.draw)
     and (every larger in entry.draw + 1..=max_volume { not meets(study, dam, larger, target) })
-    and entry.drought.is_worst_in(study.trace(dam, entry.draw + 1), dam.capacity)
+    and entry.drought.is_worst_in(
+      study.trace(lowest_run(study, dam, entry.draw + 1), entry.draw + 1),
+      dam.capacity,
+    )
 }
 
 // Returns none if even max_volume meets the target.

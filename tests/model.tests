@@ -112,17 +112,61 @@ fn random_storage(edit rng: random.Rng, largest: Int) -> Storage {
   Storage { capacity, initial: if rng.below(2) == 0 { capacity } else { rng.below(capacity + 1) } }
 }
 
+// Makes the record repeat, by adding its own first months until it's whole years.
+fn repeating(site: Site) -> Site {
+  inflows =
+    List.filled_by(site.inflows.size.round_up(12), at => site.inflows[at % site.inflows.size])
+  Site { ..site, inflows, is_run_once: false }
+}
+
+fn of_each_kind(site: Site) -> Site {
+  if each(true, false) { site } else { repeating(site) }
+}
+
+// Runs the record again and again, until a run would begin as an earlier one did.
+fn every_run(
+  site: Site,
+  storage: Storage,
+  run: fn(Storage) -> List<Balance>,
+) -> List<List<Balance>> {
+  var runs = List<List<Balance>>(), starts = Set<Int>(), initial = storage.initial
+  while not starts.has(initial) {
+    starts.add(initial)
+    trace = run(Storage { ..storage, initial })
+    if not site.is_run_once { initial = trace[trace.size - 1].end }
+    runs.push(trace)
+  }
+
+  runs
+}
+
+fn plain_runs(site: Site, losses: [List<Int>], storage: Storage, draw: Int) -> List<List<Balance>> {
+  every_run(site, storage, start => plain_trace(site, losses, start, draw))
+}
+
+fn large_runs(site: Site, storage: Storage, draw: Int) -> List<List<Balance>> {
+  every_run(site, storage, start => large_trace(site, start, draw))
+}
+
+fn lowest(runs: [List<Balance>]) -> List<Balance> {
+  runs.min_by(trace => trace[0].start) else panic("there's at least one")
+}
+
+fn is_met(target: Reliability, runs: [List<Balance>]) -> Bool {
+  runs.all(trace => (trace.size - short_months(trace)) * target.out_of >= target.met * trace.size)
+}
+
 test "a trace matches the plain version" (seed: Int) {
   var rng = random.new(seed)
-  site = random_site(edit rng, small)
+  site = of_each_kind(random_site(edit rng, small))
   storage = random_storage(edit rng, small)
   draw = rng.below(200)
-  expect site.trace(storage, draw) == plain_trace(site, plain_losses(site), storage, draw)
+  expect site.trace(storage, draw) == lowest(plain_runs(site, plain_losses(site), storage, draw))
 }
 
 test "a yield and its drought match those found by trying every draw" (seed: Int) {
   var rng = random.new(seed)
-  site = random_site(edit rng, small)
+  site = of_each_kind(random_site(edit rng, small))
   storage = random_storage(edit rng, small)
   target = Reliability { met: 10 - rng.below(6), out_of: 10 }
   losses = plain_losses(site)
@@ -130,11 +174,7 @@ test "a yield and its drought match those found by trying every draw" (seed: Int
   // From this draw on, each month with a share asks for more water than there can be.
   hopeless = 2 * small * site.shares.sum()
   var draw = hopeless
-  loop {
-    met = site.inflows.size - short_months(plain_trace(site, losses, storage, draw))
-    if met * target.out_of >= target.met * site.inflows.size { break }
-    draw -= 1
-  }
+  while not is_met(target, plain_runs(site, losses, storage, draw)) { draw -= 1 }
 
   if draw == hopeless {
     expect site.yields([storage], [target]) fails :unbounded_yield(0)
@@ -144,32 +184,48 @@ test "a yield and its drought match those found by trying every draw" (seed: Int
   found = site.yields([storage], [target])[0]
   expect found.draw == draw
   expect found.short_months == short_months(site.trace(storage, draw))
-  expect plain_drought(plain_trace(site, losses, storage, draw + 1), storage.capacity)
+  expect plain_drought(lowest(plain_runs(site, losses, storage, draw + 1)), storage.capacity)
     == found.drought
 }
 
-fn is_met(target: Reliability, trace: [Balance]) -> Bool {
-  (trace.size - short_months(trace)) * target.out_of >= target.met * trace.size
+// Replays each entry's yield, and one unit more, with the plain version.
+fn expect_plain_table(site: Site, storages: [Storage], targets: [Reliability]) {
+  for at, found in site.yields(storages, targets) {
+    (storage, target) = (storages[at / targets.size], targets[at % targets.size])
+    at_yield = large_runs(site, storage, found.draw)
+    expect site.trace(storage, found.draw) == lowest(at_yield)
+    expect is_met(target, at_yield) and found.short_months == short_months(lowest(at_yield))
+
+    above_yield = large_runs(site, storage, found.draw + 1)
+    expect not is_met(target, above_yield)
+    expect plain_drought(lowest(above_yield), storage.capacity) == found.drought
+  }
 }
 
 test "a real dam's traces, yields and droughts match the plain version" (seed: Int) {
   var rng = random.new(seed)
   largest = each(100_000, 480_000_000, 10_000_000_000)
   inflows = List.filled_by(120, _ => rng.below(largest) / (1 + rng.below(20)))
-  site = Site { ..random_site(edit rng, largest), inflows }
+  site = of_each_kind(Site { ..random_site(edit rng, largest), inflows })
   storages = List.filled_by(2, _ => random_storage(edit rng, largest))
 
   // At least ten months have a demand, so these targets all have a largest draw.
   targets =
     [120, 119 - rng.below(4), 115 - rng.below(5)].map(met => Reliability { met, out_of: 120 })
-  for at, found in site.yields(storages, targets) {
-    (storage, target) = (storages[at / targets.size], targets[at % targets.size])
-    at_yield = large_trace(site, storage, found.draw)
-    expect site.trace(storage, found.draw) == at_yield
-    expect is_met(target, at_yield) and found.short_months == short_months(at_yield)
+  expect_plain_table(site, storages, targets)
+}
 
-    above_yield = large_trace(site, storage, found.draw + 1)
-    expect not is_met(target, above_yield)
-    expect plain_drought(above_yield, storage.capacity) == found.drought
-  }
+test "a storage that takes many runs to settle matches the plain version" (seed: Int) {
+  var rng = random.new(seed)
+
+  // The inflow is small beside the storage, and the lake loses little or nothing.
+  largest = 2000
+  areas = [AreaRow { volume: 0, area: 0 }, AreaRow { volume: largest, area: rng.below(3) * 50 }]
+  inflows = List.filled_by(12, _ => rng.below(40))
+  site = repeating(Site { ..random_site(edit rng, largest), inflows, areas })
+
+  // A target has no largest draw if it lets every month with a demand be short.
+  short_allowed = rng.below(site.shares.count(share => share > 0))
+  targets = [12, 12 - short_allowed].map(met => Reliability { met, out_of: 12 })
+  expect_plain_table(site, [random_storage(edit rng, largest)], targets)
 }
