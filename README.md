@@ -11,6 +11,7 @@ stet build --lib c reservoir.stet -o dist/c
 cc -O2 -iquote dist/c hosts/c/plan.c dist/c/libreservoir.a -pthread -o dist/plan
 dist/plan hosts/c/sample.csv                        # a yield table
 dist/plan hosts/c/sample.csv 480000000 226273127    # a trace, for a capacity and a draw
+dist/plan --once hosts/c/sample.csv                 # either one, with the record run just once
 ```
 These are the largest dam's rows. The sample's dam and inflows are made up, and aren't Cape Town's.
 ```text
@@ -34,6 +35,7 @@ int main(void) {
     .shares = {{12, 11, 10, 8, 7, 6, 6, 6, 7, 8, 9, 10}},
     .evaporation = {{230, 190, 160, 100, 60, 45, 45, 60, 85, 135, 185, 220}},
     .areas = {areas, 2},
+    .is_run_once = true,  // A short outlook. Leave this out, and give whole years, for a promise.
   };
   reservoir_StudyOrRefusal study = reservoir_Study_new(&inputs);
   if (study.kind == reservoir_StudyOrRefusal_failed) return 1;  // study.failed says why.
@@ -74,11 +76,42 @@ record's months to be short. A *drought* runs from when the reservoir was last f
 again. The *critical* one has the greatest shortfall when one cubic metre more than the yield is
 drawn.
 
-A yield holds for one run through your record, which may end with the reservoir empty. So a short
-record, or one that ends in a drought, can give more than the river sustains. Below 100%, nothing
-limits how little a short month delivers. NOTES.md has examples of both, the finer rules, and the
-questions that the brief left open.
+NOTES.md has the finer rules.
 
+### A record repeats
+The first run through the record begins with your initial volume, and each later run begins with
+what the one before it left, without end. So the record has to be whole years, though it may begin
+in any month. A draw meets a target only if every run does, each counted on its own.
+
+A trace shows the *lowest run*, which is the one that begins with the least storage, so its first
+month may start below your initial volume. An entry's short months are those in its yield's trace,
+and its drought is picked from the trace at one cubic metre more. **A drought that crosses from the
+record's end to its start counts as two.** The part at the end is marked as not refilled, and the
+part at the start begins with the record's first month.
+
+For a short outlook from today's storage, set `is_run_once` in the inputs. The record is then run
+once from the initial volume, and may have any length.
+
+### What can flatter a yield
+The figures are cubic metres a year, for the sample's largest dam unless they say otherwise. Its
+yield at 100% is 226 million.
+- **One run spends the initial storage,** and may end with the reservoir empty. The years 2015 to
+  2017 give 271 million that way, from an inflow of 159 million. When they repeat, they give 138.
+- **A target counts months,** and not years or how short a month is. So 98% isn't a "1 in 50 years"
+  assurance. At 90% the yield is 348 million, but 5 of the 15 years are short, and the worst
+  delivers 98 million. A month with no demand counts as met.
+- **A pool below the outlet needn't refill.** Storage can't go below zero, so what the pool loses
+  while the reservoir is empty is forgotten. That matters if it stands empty through dry months.
+- **Only a negative inflow means "no reading".** A marker of 99999999 in place of July 2017 is taken
+  for water, and gives 248 million.
+- **The area at the month's start evaporates.** That understates the loss while the level rises,
+  and overstates it while the level falls.
+- **Whole years that are missing from either end can't be noticed,** and nor can any months there if
+  the record is run once. Cut off after 2016, the sample gives 292 million.
+- **The critical drought is the one with the greatest shortfall.** That changes no yield, but below
+  100% it needn't be the longest drought, or the one whose next short month breaks the target.
+
+### Speed
 One entry of a table takes about 0.07 s on a record of 10,000 years, and the time grows in step with
 the record. Nine entries on 100,000 years took 6 to 8 s and 115 MB.
 

@@ -6,7 +6,7 @@ must not panic
 import ./src/balance { Balance }
 import ./src/refusal { Refusal }
 import ./src/reliability { Reliability }
-import ./src/runs { Runs, lowest_run, run_after }
+import ./src/runs { Runs, find_lowest_run, lowest_run, run_after }
 import ./src/search { largest_draw, shortages, trace_shows_shortages }
 import ./src/study { Storage, Study, full_years_deliver_the_draw }
 import ./src/units { Volume, max_volume }
@@ -67,7 +67,8 @@ export fn fill_yield_table(
 }
 
 // Replays the record while `draw` cubic metres are asked for each year. `trace` needs one entry for
-// each month of the record.
+// each month of the record. If the record repeats, it gets the run that begins with the least
+// storage, which may be less than the initial volume.
 export fn fill_trace(study: Study, storage: Storage, draw: Int, edit trace: [Balance])
     fails Refusal {
   claim succeeds
@@ -142,9 +143,11 @@ export fn fill_trace(study: Study, storage: Storage, draw: Int, edit trace: [Bal
   dam = study.read_storage(storage, 0)
   checked_draw = Volume.of(draw) else fail :bad_draw
   if trace.size != study.months.size { fail :wrong_size }
-  study.replay(dam, checked_draw, edit trace)
+
+  lowest = find_lowest_run(study, dam, checked_draw)
+  study.replay(lowest, checked_draw, edit trace)
 
   // The trace and the search step through the same months, so they count the same shortages.
-  proof trace_shows_shortages(study, dam, checked_draw, trace)
+  proof trace_shows_shortages(study, lowest, checked_draw, trace)
   proof full_years_deliver_the_draw(study, checked_draw, trace)
 }

@@ -37,6 +37,8 @@ pub type Refusal =
   | bad_draw
   // The array to fill doesn't have exactly one entry for each result.
   | wrong_size
+  // The record repeats, but its length isn't a multiple of twelve months.
+  | partial_year
 
 // Describes a refusal in English.
 export fn Refusal.message(self) -> Text {
@@ -59,5 +61,7 @@ export fn Refusal.message(self) -> Text {
     :unbounded_yield(at) => "table[{at}] has a target that even a draw of {max_volume} meets"
     :bad_draw => "the draw isn't from 0 to {max_volume}"
     :wrong_size => "the array to fill doesn't have exactly one entry for each result"
+    :partial_year =>
+      "a record that repeats needs a multiple of 12 months, so give whole years or ask for one run"
   }
 }

@@ -25,4 +25,6 @@ test "a refusal with no index says what's wrong" {
   expect Refusal.bad_draw.message() == "the draw isn't from 0 to 1000000000000000"
   expect Refusal.wrong_size.message()
     == "the array to fill doesn't have exactly one entry for each result"
+  expect Refusal.partial_year.message()
+    == "a record that repeats needs a multiple of 12 months, so give whole years or ask for one run"
 }

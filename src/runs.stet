@@ -9,7 +9,7 @@ pub spec data Runs { count: Int }
 // The dam as the next run begins. A record that's run once never gets beyond its first.
 pub spec fn next_run(study: Study, dam: Dam, draw: Volume) -> Dam {
   if study.is_run_once { return dam }
-  Dam { ..dam, initial: study.storage_after(dam, draw, study.months.size) }
+  dam.starting_at(study.storage_after(dam, draw, study.months.size))
 }
 
 // The dam as a run begins, when `count` others have gone before it.
@@ -30,4 +30,40 @@ pub spec fn lowest_run(study: Study, dam: Dam, draw: Volume) -> Dam {
 
   next = next_run(study, dam, draw)
   if next.initial < dam.initial { lowest_run(study, next, draw) } else { dam }
+}
+
+// Finds the lowest run without going through the runs before it, of which there may be trillions.
+//
+// A run that begins with more water ends with no less, but gains no more. So the runs that fall are
+// just those that begin above some level, and the lowest run begins at that level or at the initial
+// volume, whichever is less.
+pub fn find_lowest_run(study: Study, dam: Dam, draw: Volume) -> Dam {
+  claim result == lowest_run(study, dam, draw)
+
+  if study.is_run_once { return dam }
+
+  var low: Volume = 0, high = dam.initial, start = dam.initial
+  while low < high {
+    // A run ends nearer that level than it began. If it spills or runs dry, it often ends right
+    // there, so an ordinary record takes only a pass or two.
+    end = storage_at_end(study, dam.starting_at(start), draw)
+    if end < start { high = end } else { low = min(end, high) }
+
+    start = (low + high + 1) / 2
+  }
+
+  dam.starting_at(low)
+}
+
+fn storage_at_end(study: Study, dam: Dam, draw: Volume) -> Volume {
+  claim result == study.storage_after(dam, draw, study.months.size)
+
+  var storage = dam.initial
+  for at, month in study.months {
+    invariant storage == study.storage_after(dam, draw, at)
+
+    storage = study.run_month(dam, draw, month, storage).end
+  }
+
+  storage
 }

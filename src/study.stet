@@ -20,19 +20,26 @@ pub data Inputs {
   evaporation: [Int; 12],
   // The surface area at each volume, from empty to at least the largest capacity of interest.
   areas: [AreaRow],
-  // Whether the record is run just once, for a short outlook from today's storage.
+  // Whether the record is run just once, for a short outlook from today's storage. Otherwise it
+  // has to be whole years, and it repeats without end, each run beginning with what the last left.
   is_run_once: Bool = false,
 }
 
 // A size of reservoir to try, in cubic metres.
 pub data Storage {
   capacity: Int,
-  // What it holds when the record begins. Most studies begin full.
+  // What it holds when the first run begins. Most studies begin full.
   initial: Int,
 }
 
-// A Storage that has been checked.
+// A Storage that has been checked, as one run of the record begins.
 pub data Dam { capacity: Volume, initial: Volume } where initial <= capacity
+
+pub fn Dam.starting_at(self, initial: Volume) -> Dam {
+  require initial <= @capacity
+
+  Dam { capacity: @capacity, initial }
+}
 
 // A checked copy of a site's inputs. Nothing changes it, so threads may share one.
 pub type Study {
@@ -72,12 +79,15 @@ export fn Study.new(inputs: Inputs) -> Study fails Refusal {
 
   claim if fails refusal {
     is_record_fault(refusal, inputs.record)
+      or (refusal is :partial_year and not inputs.is_run_once and inputs.record.size % 12 != 0)
       or is_share_fault(refusal, inputs.shares)
       or is_area_fault(refusal, inputs.areas)
       or is_depth_fault(refusal, inputs.evaporation)
   }
 
   months = read_record(inputs.record)
+  if not inputs.is_run_once and months.size % 12 != 0 { fail :partial_year }
+
   season = read_season(inputs.shares)
   surface = read_surface(inputs.areas)
   evaporation = read_evaporation(surface, inputs.evaporation)

@@ -4,7 +4,7 @@ import ./balance { blank_balance }
 import ./drought { Drought, worst_drought }
 import ./refusal { Refusal }
 import ./reliability { Reliability }
-import ./runs { Runs, lowest_run, run_after }
+import ./runs { Runs, find_lowest_run, lowest_run, run_after }
 import ./search { largest_draw, shortages }
 import ./study { Dam, Storage, Study }
 import ./units { Volume, max_volume }
@@ -49,7 +49,7 @@ pub fn find_yield(study: Study, dam: Dam, target: Reliability) -> Yield? {
   claim if result is some(entry) { is_yield(entry, study, dam, target) }
 
   best = try largest_draw(study, dam, target.allowed_shortages(study.months.size))
-  drought = critical_drought(study, dam, best.draw + 1)
+  drought = critical_drought(study, find_lowest_run(study, dam, best.draw + 1), best.draw + 1)
   Yield { draw: best.draw, short_months: best.short_months, drought }
 }
 

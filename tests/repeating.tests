@@ -15,6 +15,16 @@ const wet_winter = Site {
 
 fn start_and_end(trace: [Balance]) -> (Int, Int) { (trace[0].start, trace[trace.size - 1].end) }
 
+test "a record that repeats has to be whole years, from any month" {
+  (size, first_month) = (each(1..=37), each(1, 7, 12))
+  site = Site { inflows: List.filled(size, 5), first_month, is_run_once: false }
+  if size is 12 | 24 | 36 {
+    expect site.study().months.size == size
+  } else {
+    expect site.study() fails :partial_year
+  }
+}
+
 test "a dry spell that crosses the record's end has to be got through in one go" {
   expect wet_winter.yields([full(120)], [percent(100)])[0].draw == 240
   expect Site { ..wet_winter, is_run_once: true }.yields([full(120)], [percent(100)])[0].draw == 480

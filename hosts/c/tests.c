@@ -28,7 +28,7 @@ static const int64_t depths[12] = {230, 190, 160, 100, 60, 45, 45, 60, 85, 135, 
 enum { OCTOBER = 9 };
 
 // The kind of record that the tests are being run with.
-static bool is_run_once = true;
+static bool is_run_once;
 
 // Makes up a record of wet winters and dry summers, which begins in October 1920.
 static reservoir_Inflow *make_record(size_t months) {
@@ -89,7 +89,11 @@ static reservoir_Balance *checked_trace(const reservoir_Study *study, size_t mon
     reservoir_fill_trace(study, &storage, draw, (reservoir_MutableBalanceSlice){trace, months});
   EXPECT(filled.kind == reservoir_NothingOrRefusal_ok);
 
-  int64_t stored = storage.initial;
+  // Only a run that ends where it began can be lower than the first.
+  int64_t stored = trace[0].start, end = trace[months - 1].end;
+  EXPECT(stored == storage.initial || (!is_run_once && stored < storage.initial && stored == end));
+  EXPECT(is_run_once || stored <= end);
+
   for (size_t at = 0; at < months; at++) {
     reservoir_Balance month = trace[at];
     EXPECT(month.start == stored);
@@ -167,6 +171,19 @@ static void test_a_missing_month_is_refused(void) {
   reservoir_Text message = reservoir_Refusal_message(&made.failed);
   EXPECT(message.size == strlen(expected) && memcmp(message.data, expected, message.size) == 0);
   reservoir_drop_Text(&message);
+}
+
+static void test_only_whole_years_repeat(void) {
+  reservoir_Inflow *record = make_record(23);
+  reservoir_StudyOrRefusal made = make_study(record, 23);
+  free(record);
+  if (is_run_once) {
+    EXPECT(made.kind == reservoir_StudyOrRefusal_ok);
+    reservoir_drop_Study(&made.ok);
+  } else {
+    EXPECT(made.kind == reservoir_StudyOrRefusal_failed);
+    EXPECT(made.failed.kind == reservoir_Refusal_partial_year);
+  }
 }
 
 static bool is_refused(reservoir_NothingOrRefusal outcome, int reason) {
@@ -276,12 +293,20 @@ static void test_threads_may_share_a_study(void) {
   reservoir_drop_Study(&study);
 }
 
-int main(void) {
+static void run_tests(void) {
   test_a_trace_balances();
   test_a_missing_month_is_refused();
+  test_only_whole_years_repeat();
   test_bad_arguments_do_not_abort();
   test_a_refused_table_names_the_storage_and_is_left_alone();
   test_each_yield_of_a_long_record_is_the_largest_that_meets_its_target();
   test_threads_may_share_a_study();
+}
+
+int main(void) {
+  is_run_once = false;
+  run_tests();
+  is_run_once = true;
+  run_tests();
   return 0;
 }
