@@ -6,8 +6,8 @@ must not panic
 import ./src/balance { Balance }
 import ./src/refusal { Refusal }
 import ./src/reliability { Reliability }
-import ./src/runs { Runs, find_lowest_run, lowest_run, run_after }
-import ./src/search { largest_draw, shortages, trace_shows_shortages }
+import ./src/runs { Runs, find_lowest_run, lowest_run, run_after, shortages }
+import ./src/search { largest_draw, trace_shows_shortages }
 import ./src/study { Storage, Study, full_years_deliver_the_draw }
 import ./src/units { Volume, max_volume }
 import ./src/yields { Yield, can_tabulate, is_table, is_table_fault, tabulate }

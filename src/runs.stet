@@ -1,7 +1,20 @@
-// Follows a record that repeats from one run to the next.
+// Runs the record, and follows one that repeats from each run to the next.
 
 import ./study { Dam, Study }
 import ./units { Volume }
+
+// How many of the record's first `count` months are short.
+pub spec fn shortages_in(study: Study, dam: Dam, draw: Volume, count: Int) -> Int {
+  claim 0 <= result <= max(count, 0)
+
+  if not 0 < count <= study.months.size { return 0 }
+  shortages_in(study, dam, draw, count - 1) + Int(study.replayed(dam, draw, count - 1).is_short())
+}
+
+// How many months of the whole record are short.
+pub spec fn shortages(study: Study, dam: Dam, draw: Volume) -> Int {
+  shortages_in(study, dam, draw, study.months.size)
+}
 
 // A number of runs, which unlike an Int in code has no limit.
 pub spec data Runs { count: Int }
@@ -32,6 +45,48 @@ pub spec fn lowest_run(study: Study, dam: Dam, draw: Volume) -> Dam {
   if next.initial < dam.initial { lowest_run(study, next, draw) } else { dam }
 }
 
+// How many months of the lowest run are short. No other run has more.
+pub spec fn most_shortages(study: Study, dam: Dam, draw: Volume) -> Int {
+  shortages(study, lowest_run(study, dam, draw), draw)
+}
+
+// The storage that a run ended with, and how many of its months were short.
+pub data Outcome { end: Volume, short_months: Size }
+
+spec fn Outcome.is_of(self, study: Study, dam: Dam, draw: Volume) -> Bool {
+  @end == study.storage_after(dam, draw, study.months.size)
+    and @short_months == shortages(study, dam, draw)
+}
+
+// Runs the record once. Returns none as soon as more than `allowed` months are short.
+pub fn try_run(study: Study, dam: Dam, draw: Volume, allowed: Size) -> Outcome? {
+  claim (result is none) == (shortages(study, dam, draw) > allowed)
+  claim if result is some(outcome) { outcome.is_of(study, dam, draw) }
+
+  var storage = dam.initial, count = 0
+  for at, month in study.months {
+    invariant storage == study.storage_after(dam, draw, at)
+    invariant count == shortages_in(study, dam, draw, at) and count <= allowed
+
+    balance = study.run_month(dam, draw, month, storage)
+    storage = balance.end
+    if balance.is_short() {
+      if count == allowed { return none }
+
+      count += 1
+    }
+  }
+
+  Outcome { end: storage, short_months: count }
+}
+
+// Runs the record once, however many months are short.
+pub fn run(study: Study, dam: Dam, draw: Volume) -> Outcome {
+  claim result.is_of(study, dam, draw)
+
+  try_run(study, dam, draw, study.months.size) else never
+}
+
 // Finds the lowest run without going through the runs before it, of which there may be trillions.
 //
 // A run that begins with more water ends with no less, but gains no more. So the runs that fall are
@@ -46,24 +101,11 @@ pub fn find_lowest_run(study: Study, dam: Dam, draw: Volume) -> Dam {
   while low < high {
     // A run ends nearer that level than it began. If it spills or runs dry, it often ends right
     // there, so an ordinary record takes only a pass or two.
-    end = storage_at_end(study, dam.starting_at(start), draw)
+    end = run(study, dam.starting_at(start), draw).end
     if end < start { high = end } else { low = min(end, high) }
 
     start = (low + high + 1) / 2
   }
 
   dam.starting_at(low)
-}
-
-fn storage_at_end(study: Study, dam: Dam, draw: Volume) -> Volume {
-  claim result == study.storage_after(dam, draw, study.months.size)
-
-  var storage = dam.initial
-  for at, month in study.months {
-    invariant storage == study.storage_after(dam, draw, at)
-
-    storage = study.run_month(dam, draw, month, storage).end
-  }
-
-  storage
 }

@@ -2,51 +2,63 @@
 
 part proofs/search
 
-import ./runs { find_lowest_run, lowest_run }
+import ./runs { find_lowest_run, lowest_run, most_shortages, run, shortages, shortages_in, try_run }
 import ./study { Dam, Study }
 import ./units { Volume, max_volume }
 
-// How many of the record's first `count` months are short.
-pub spec fn shortages_in(study: Study, dam: Dam, draw: Volume, count: Int) -> Int {
-  claim 0 <= result <= max(count, 0)
+// The starting storages that a search still has to try.
+data Starts { low: Volume, high: Volume } where low <= high
 
-  if not 0 < count <= study.months.size { return 0 }
-  shortages_in(study, dam, draw, count - 1) + Int(study.replayed(dam, draw, count - 1).is_short())
+// Whether every draw that can be sustained has no run that begins below `low`, and has few enough
+// short months in a run that begins at `high`.
+spec fn Starts.are_enough(self, study: Study, dam: Dam, allowed: Size) -> Bool {
+  @high <= dam.initial and every draw in 0..=max_volume {
+    if most_shortages(study, dam, draw) <= allowed {
+      @low <= lowest_run(study, dam, draw).initial
+        and shortages(study, dam.starting_at(@high), draw) <= allowed
+    }
+  }
 }
 
-// How many months of the whole record are short.
-pub spec fn shortages(study: Study, dam: Dam, draw: Volume) -> Int {
-  shortages_in(study, dam, draw, study.months.size)
-}
+// Returns none if some run has more than `allowed` short months. Otherwise it shows that none has,
+// by finding a start whose run has that few and doesn't fall, since no run ever begins below such a
+// start. It returns that run's short months.
+//
+// What's learned about where such a start can be holds for every draw. So `starts` is bisected once
+// in a whole search, and not once for each draw.
+fn try_draw(study: Study, dam: Dam, draw: Volume, allowed: Size, edit starts: Starts) -> Size? {
+  proved require starts.are_enough(study, dam, allowed)
+  proved require not study.is_run_once or starts.high == dam.initial
+  claim starts.are_enough(study, dam, allowed)
+  claim (result is none) == (most_shortages(study, dam, draw) > allowed)
+  claim if study.is_run_once { starts == old starts }
+  claim if study.is_run_once and result is some(count) { count == most_shortages(study, dam, draw) }
 
-// How many months of the lowest run are short. No other run has more.
-pub spec fn most_shortages(study: Study, dam: Dam, draw: Volume) -> Int {
-  shortages(study, lowest_run(study, dam, draw), draw)
-}
+  first = try try_run(study, dam.starting_at(starts.high), draw, allowed)
+  if study.is_run_once or first.end >= starts.high { return first.short_months }
 
-// Returns how many months are short, or none as soon as that's more than `allowed`.
-fn count_shortages(study: Study, dam: Dam, draw: Volume, allowed: Size) -> Size? {
-  claim (result is none) == (shortages(study, dam, draw) > allowed)
-  claim if result is some(count) { count == shortages(study, dam, draw) }
+  // An ordinary reservoir spills or runs dry, and so its second run ends where its first did.
+  second = try try_run(study, dam.starting_at(first.end), draw, allowed)
+  if second.end >= first.end { return second.short_months }
 
-  var storage = dam.initial, count = 0
-  for at, month in study.months {
-    invariant storage == study.storage_after(dam, draw, at)
-    invariant count == shortages_in(study, dam, draw, at) and count <= allowed
-
-    balance = study.run_month(dam, draw, month, storage)
-    storage = balance.end
-    if balance.is_short() {
-      if count == allowed { return none }
-
-      count += 1
+  while starts.high - starts.low > 1 {
+    start = (starts.low + starts.high) / 2
+    outcome = run(study, dam.starting_at(start), draw)
+    (falls, is_met) = (outcome.end < start, outcome.short_months <= allowed)
+    match (falls, is_met) {
+      (false, true) => return outcome.short_months
+      (true, false) => return none
+      (false, false) => starts.low = start
+      (true, true) => starts.high = start
     }
   }
 
-  count
+  // The run from `high` falls, which leaves only `low`.
+  last = try try_run(study, dam.starting_at(starts.low), draw, allowed)
+  if last.end >= starts.low { last.short_months } else { none }
 }
 
-// A draw, and how many months are short with it.
+// A draw, and how many months of its lowest run are short.
 pub data Sustained { draw: Volume, short_months: Size }
 
 // Returns the largest draw with at most `allowed` short months in any run. Returns none if even
@@ -64,10 +76,8 @@ pub fn largest_draw(study: Study, dam: Dam, allowed: Size) -> Sustained? {
       }
   }
 
-  if count_shortages(study, find_lowest_run(study, dam, max_volume), max_volume, allowed)
-      is not none {
-    return none
-  }
+  var starts = Starts { low: 0, high: dam.initial }
+  if try_draw(study, dam, max_volume, allowed, edit starts) is not none { return none }
 
   // Starting from the limit costs little, since a draw that's far too large fails early.
   proof no_draw_has_no_shortage(study, dam, study.months.size)
@@ -77,12 +87,14 @@ pub fn largest_draw(study: Study, dam: Dam, allowed: Size) -> Sustained? {
     invariant best.draw < too_much and most_shortages(study, dam, too_much) > allowed
 
     // The yield is at least `best`, and less than `too_much`.
-    invariant best.short_months == most_shortages(study, dam, best.draw)
-      and best.short_months <= allowed
+    invariant most_shortages(study, dam, best.draw) <= allowed
+    invariant starts.are_enough(study, dam, allowed)
+    invariant if study.is_run_once {
+      starts.high == dam.initial and best.short_months == most_shortages(study, dam, best.draw)
+    }
 
     draw = (best.draw + too_much) / 2
-    if count_shortages(study, find_lowest_run(study, dam, draw), draw, allowed)
-        is some(short_months) {
+    if try_draw(study, dam, draw, allowed, edit starts) is some(short_months) {
       best = Sustained { draw, short_months }
     } else {
       too_much = draw
@@ -91,6 +103,11 @@ pub fn largest_draw(study: Study, dam: Dam, allowed: Size) -> Sustained? {
 
   prove every larger in too_much..=max_volume { most_shortages(study, dam, larger) > allowed } by {
     drawing_more_never_helps(study, dam, too_much, larger, study.months.size)
+  }
+
+  // The run that was found may begin below the lowest that really happens, and so be short more.
+  if not study.is_run_once {
+    best.short_months = run(study, find_lowest_run(study, dam, best.draw), best.draw).short_months
   }
 
   best

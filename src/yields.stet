@@ -4,8 +4,8 @@ import ./balance { blank_balance }
 import ./drought { Drought, worst_drought }
 import ./refusal { Refusal }
 import ./reliability { Reliability }
-import ./runs { Runs, find_lowest_run, lowest_run, run_after }
-import ./search { largest_draw, shortages }
+import ./runs { Runs, find_lowest_run, lowest_run, run_after, shortages }
+import ./search { largest_draw }
 import ./study { Dam, Storage, Study }
 import ./units { Volume, max_volume }
 

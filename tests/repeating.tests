@@ -61,6 +61,13 @@ test "a storage that would take trillions of runs to drain promises only the inf
   expect drained.all(month => (month.start, month.supply, month.demand) == (0, 10, 11))
 }
 
+test "a long record drains the largest storage too" {
+  areas = [AreaRow { volume: 0, area: 0 }, AreaRow { volume: max_volume, area: 0 }]
+  site = Site { inflows: List.filled(12 * 1000, 10), areas, is_run_once: false }
+  table = site.yields([full(max_volume)], [percent(100), percent(90)])
+  expect table.map(entry => (entry.draw, entry.short_months)) == [(120, 0), (120, 0)]
+}
+
 test "a lake shrinks until its evaporation takes just what's spare" {
   site = Site { inflows: List.filled(12, 50), evaporation: [100; 12], is_run_once: false }
   expect site.yields([full(1000)], [percent(100)])[0].draw == 600

@@ -3,6 +3,7 @@
 #include <stdio.h>
 #include <stdlib.h>
 #include <string.h>
+#include <time.h>
 
 #include "reservoir.h"
 
@@ -293,6 +294,24 @@ static void test_threads_may_share_a_study(void) {
   reservoir_drop_Study(&study);
 }
 
+// Returns the processor time of one sweep of 10,000 years.
+static clock_t time_sweep(bool once) {
+  is_run_once = once;
+  reservoir_Study study = sample_study(12 * 10000);
+  clock_t began = clock();
+  run_sweep(&(Sweep){.study = &study});
+  clock_t taken = clock() - began;
+  reservoir_drop_Study(&study);
+  return taken;
+}
+
+// A busy machine can spoil one measurement, so this takes up to three.
+static void test_repeating_takes_at_most_three_times_as_long(void) {
+  bool is_fast = false;
+  for (int i = 0; i < 3 && !is_fast; i++) is_fast = time_sweep(false) <= 3 * time_sweep(true);
+  EXPECT(is_fast);
+}
+
 static void run_tests(void) {
   test_a_trace_balances();
   test_a_missing_month_is_refused();
@@ -308,5 +327,6 @@ int main(void) {
   run_tests();
   is_run_once = true;
   run_tests();
+  test_repeating_takes_at_most_three_times_as_long();
   return 0;
 }
