@@ -30,7 +30,10 @@ pub type Evaporation { points: List<Point> }
 
 spec fn are_in_order(points: [Point]) -> Bool {
   every upper, point in points {
-    point.volume - to_volume(point.litres) <= point.most_left <= point.volume
+    left = point.volume - to_volume(point.litres)
+    left <= point.most_left <= point.volume
+      and point.most_left
+        == (if upper == 0 { left } else { max(points[upper - 1].most_left, left) })
       and every lower in 0..upper {
         points[lower].volume < point.volume
           and points[lower].litres <= point.litres

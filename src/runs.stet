@@ -1,5 +1,7 @@
 // Runs the record, and follows one that repeats from each run to the next.
 
+part proofs/runs
+
 import ./study { Dam, Study }
 import ./units { Volume }
 
@@ -99,6 +101,12 @@ pub fn find_lowest_run(study: Study, dam: Dam, draw: Volume) -> Dam {
 
   var low: Volume = 0, high = dam.initial, start = dam.initial
   while low < high {
+    decreases high - low
+    invariant low <= lowest_run(study, dam, draw).initial <= high <= dam.initial
+    invariant start <= high and (low < start or low == high)
+
+    proof run_points_to_lowest(study, dam, draw, start)
+
     // A run ends nearer that level than it began. If it spills or runs dry, it often ends right
     // there, so an ordinary record takes only a pass or two.
     end = run(study, dam.starting_at(start), draw).end

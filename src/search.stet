@@ -2,20 +2,29 @@
 
 part proofs/search
 
-import ./runs { find_lowest_run, lowest_run, most_shortages, run, shortages, shortages_in, try_run }
+import ./runs { find_lowest_run, lowest_run, most_shortages, run, shortages, try_run }
 import ./study { Dam, Study }
 import ./units { Volume, max_volume }
 
 // The starting storages that a search still has to try.
 data Starts { low: Volume, high: Volume } where low <= high
 
-// Whether every draw that can be sustained has no run that begins below `low`, and has few enough
-// short months in a run that begins at `high`.
 spec fn Starts.are_enough(self, study: Study, dam: Dam, allowed: Size) -> Bool {
-  @high <= dam.initial and every draw in 0..=max_volume {
+  is_low_enough(@low, study, dam, allowed) and is_high_enough(@high, study, dam, allowed)
+}
+
+// Whether no draw that can be sustained has a run that begins below `start`.
+spec fn is_low_enough(start: Volume, study: Study, dam: Dam, allowed: Size) -> Bool {
+  every draw in 0..=max_volume {
+    if most_shortages(study, dam, draw) <= allowed { start <= lowest_run(study, dam, draw).initial }
+  }
+}
+
+// Whether every draw that can be sustained has few enough short months in a run from `start`.
+spec fn is_high_enough(start: Volume, study: Study, dam: Dam, allowed: Size) -> Bool {
+  start <= dam.initial and every draw in 0..=max_volume {
     if most_shortages(study, dam, draw) <= allowed {
-      @low <= lowest_run(study, dam, draw).initial
-        and shortages(study, dam.starting_at(@high), draw) <= allowed
+      shortages(study, dam.starting_at(start), draw) <= allowed
     }
   }
 }
@@ -34,15 +43,24 @@ fn try_draw(study: Study, dam: Dam, draw: Volume, allowed: Size, edit starts: St
   claim if study.is_run_once { starts == old starts }
   claim if study.is_run_once and result is some(count) { count == most_shortages(study, dam, draw) }
 
+  proof one_run_tells(study, dam, draw, allowed, starts.high)
+  proof run_points_to_lowest(study, dam, draw, starts.high)
   first = try try_run(study, dam.starting_at(starts.high), draw, allowed)
   if study.is_run_once or first.end >= starts.high { return first.short_months }
 
   // An ordinary reservoir spills or runs dry, and so its second run ends where its first did.
+  proof one_run_tells(study, dam, draw, allowed, first.end)
   second = try try_run(study, dam.starting_at(first.end), draw, allowed)
   if second.end >= first.end { return second.short_months }
 
   while starts.high - starts.low > 1 {
+    decreases starts.high - starts.low
+    invariant starts.are_enough(study, dam, allowed)
+    invariant lowest_run(study, dam, draw).initial < starts.high
+
     start = (starts.low + starts.high) / 2
+    proof one_run_tells(study, dam, draw, allowed, start)
+    proof run_points_to_lowest(study, dam, draw, start)
     outcome = run(study, dam.starting_at(start), draw)
     (falls, is_met) = (outcome.end < start, outcome.short_months <= allowed)
     match (falls, is_met) {
@@ -54,6 +72,8 @@ fn try_draw(study: Study, dam: Dam, draw: Volume, allowed: Size, edit starts: St
   }
 
   // The run from `high` falls, which leaves only `low`.
+  proof one_run_tells(study, dam, draw, allowed, starts.low)
+  proof run_points_to_lowest(study, dam, draw, starts.low)
   last = try try_run(study, dam.starting_at(starts.low), draw, allowed)
   if last.end >= starts.low { last.short_months } else { none }
 }
@@ -76,11 +96,12 @@ pub fn largest_draw(study: Study, dam: Dam, allowed: Size) -> Sustained? {
       }
   }
 
+  proof initial_is_high_enough(study, dam, allowed)
   var starts = Starts { low: 0, high: dam.initial }
   if try_draw(study, dam, max_volume, allowed, edit starts) is not none { return none }
 
   // Starting from the limit costs little, since a draw that's far too large fails early.
-  proof no_draw_has_no_shortage(study, dam, study.months.size)
+  proof no_draw_has_no_shortage(study, lowest_run(study, dam, 0), study.months.size)
   var best = Sustained { draw: 0, short_months: 0 }, too_much: Volume = max_volume
   while too_much - best.draw > 1 {
     decreases too_much - best.draw
@@ -102,7 +123,7 @@ pub fn largest_draw(study: Study, dam: Dam, allowed: Size) -> Sustained? {
   }
 
   prove every larger in too_much..=max_volume { most_shortages(study, dam, larger) > allowed } by {
-    drawing_more_never_helps(study, dam, too_much, larger, study.months.size)
+    drawing_more_never_helps(study, dam, too_much, larger)
   }
 
   // The run that was found may begin below the lowest that really happens, and so be short more.

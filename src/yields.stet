@@ -1,5 +1,7 @@
 // Finds the yield of each storage at each reliability target.
 
+part proofs/yields
+
 import ./balance { blank_balance }
 import ./drought { Drought, worst_drought }
 import ./refusal { Refusal }
@@ -42,13 +44,34 @@ pub spec fn is_yield(entry: Yield, study: Study, dam: Dam, target: Reliability) 
     )
 }
 
+// Whether an entry with no short month draws no more than the river brings, if the record repeats.
+pub spec fn is_within_inflow(entry: Yield, study: Study) -> Bool {
+  study.is_run_once
+    or entry.short_months > 0
+    or entry.draw * (study.months.size / 12) <= study.months.sum(month => month.inflow)
+}
+
 // Returns none if even max_volume meets the target.
 pub fn find_yield(study: Study, dam: Dam, target: Reliability) -> Yield? {
   require target.is_valid()
   claim (result is none) == meets(study, dam, max_volume, target)
   claim if result is some(entry) { is_yield(entry, study, dam, target) }
+  claim if result is some(entry) { is_within_inflow(entry, study) }
+
+  spec allowed = target.allowed_shortages(study.months.size)
+  prove every draw in 0..=max_volume {
+    meets(study, dam, draw, target) == (most_shortages(study, dam, draw) <= allowed)
+  } by {
+    lowest_run_decides(study, dam, draw, target)
+  }
 
   best = try largest_draw(study, dam, target.allowed_shortages(study.months.size))
+  prove if not study.is_run_once and best.short_months == 0 {
+    best.draw * (study.months.size / 12) <= study.months.sum(month => month.inflow)
+  } by {
+    river_covers_the_draw(study, dam, best.draw)
+  }
+
   drought = critical_drought(study, find_lowest_run(study, dam, best.draw + 1), best.draw + 1)
   Yield { draw: best.draw, short_months: best.short_months, drought }
 }
@@ -129,6 +152,7 @@ pub fn tabulate(study: Study, storages: [Storage], targets: [Reliability]) -> Li
     fails Refusal {
   claim succeeds == can_tabulate(study, storages, targets)
   claim if succeeds { is_table(result, study, storages, targets) }
+  claim if succeeds { result.all(entry => is_within_inflow(entry, study)) }
   claim if fails refusal { is_table_fault(refusal, study, storages, targets) }
 
   if targets.find_where(target => not target.is_valid()) is some(at) { fail :bad_target(at) }
@@ -138,10 +162,12 @@ pub fn tabulate(study: Study, storages: [Storage], targets: [Reliability]) -> Li
   var table = List<Yield>()
   for s, dam in dams {
     invariant is_table(table, study, storages[..s], targets)
+    invariant table.all(entry => is_within_inflow(entry, study))
 
     var row = List<Yield>()
     for t, target in targets {
       invariant row.size == t
+      invariant row.all(entry => is_within_inflow(entry, study))
 
       row.push(find_yield(study, dam, target) else fail :unbounded_yield(table.size + t))
     }

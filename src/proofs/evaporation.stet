@@ -19,6 +19,22 @@ pub proof fn more_leaves_more(evaporation: Evaporation, less: Volume, more: Volu
   }
 }
 
+// Starting with more water never loses less, since the area never falls as the volume rises.
+pub proof fn more_loses_more(evaporation: Evaporation, less: Volume, more: Volume) {
+  require less <= more
+  claim evaporation.loss(less) <= evaporation.loss(more)
+
+  if less < more {
+    more_loses_more(evaporation, less, more - 1)
+    one_more_loses_more(evaporation, more - 1)
+  }
+}
+
+proof fn one_more_loses_more(evaporation: Evaporation, storage: Volume) {
+  require storage < max_volume
+  claim evaporation.loss(storage) <= evaporation.loss(storage + 1)
+}
+
 // Between two rows, either the loss grows no faster than the storage, or it grows so fast that the
 // lower row is left with the most.
 proof fn is_gentle_or_steep(below: Point, above: Point, less: Volume, more: Volume) {
@@ -43,10 +59,7 @@ proof fn is_gentle_or_steep(below: Point, above: Point, less: Volume, more: Volu
 // Whether each point was worked out from the row at the same index.
 spec fn are_points_of(points: [Point], areas: [AreaRow], depth: Int) -> Bool {
   points.size <= areas.size and every at, point in points {
-    left = point.volume - to_volume(point.litres)
-    point.volume == areas[at].volume
-      and point.litres == areas[at].area * depth
-      and point.most_left == (if at == 0 { left } else { max(points[at - 1].most_left, left) })
+    point.volume == areas[at].volume and point.litres == areas[at].area * depth
   }
 }
 

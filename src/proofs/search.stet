@@ -1,44 +1,68 @@
 part of search
 
-import ../balance { Balance }
-import ../demand { more_draw_asks_more }
-import ../evaporation { more_leaves_more }
+import ../runs {
+  drawing_more_never_helps, more_water_never_hurts, next_run, no_draw_has_no_shortage,
+  run_points_to_lowest,
+}
 
-// A larger draw never leaves more in storage, and never has fewer short months. That's what lets a
-// binary search find the largest draw.
-proof fn drawing_more_never_helps(study: Study, dam: Dam, less: Volume, more: Volume, count: Int) {
-  require less <= more, 0 <= count <= study.months.size
-  claim study.storage_after(dam, more, count) <= study.storage_after(dam, less, count)
-  claim shortages_in(study, dam, less, count) <= shortages_in(study, dam, more, count)
+// What one run shows about its draw, and about where the search still has to look.
+proof fn one_run_tells(study: Study, dam: Dam, draw: Volume, allowed: Size, start: Volume) {
+  require start <= dam.initial
 
-  if count > 0 {
-    drawing_more_never_helps(study, dam, less, more, count - 1)
+  spec tried = dam.starting_at(start)
+  spec falls = next_run(study, tried, draw).initial < start
+  spec is_met = shortages(study, tried, draw) <= allowed
+  claim if is_met and not falls { most_shortages(study, dam, draw) <= allowed }
+  claim if falls and not is_met { most_shortages(study, dam, draw) > allowed }
+  claim if not falls and not is_met { is_low_enough(start, study, dam, allowed) }
+  claim if falls and is_met { is_high_enough(start, study, dam, allowed) }
 
-    spec month = study.months[count - 1]
-    spec lower = study.storage_after(dam, more, count - 1)
-    spec higher = study.storage_after(dam, less, count - 1)
-    more_leaves_more(study.evaporation[month.calendar], lower, higher)
-
-    // With no more water to start from, the larger draw also asks for no less.
-    more_draw_asks_more(study.season, less, more, month.calendar)
+  spec lowest = lowest_run(study, dam, draw)
+  run_points_to_lowest(study, dam, draw, start)
+  compare_runs(study, lowest, tried, draw, draw)
+  prove every other in 0..=max_volume {
+    if most_shortages(study, dam, other) <= allowed {
+      (if not falls and not is_met { start <= lowest_run(study, dam, other).initial })
+        and (if falls and is_met { shortages(study, tried, other) <= allowed })
+    }
+  } by {
+    if other <= draw {
+      drawing_more_never_helps(study, dam, other, draw)
+      compare_runs(study, tried, tried, draw, other)
+    } else {
+      drawing_more_never_helps(study, dam, draw, other)
+      compare_runs(study, lowest_run(study, dam, other), tried, other, draw)
+      compare_runs(study, lowest_run(study, dam, other), tried, other, other)
+    }
   }
 }
 
-proof fn no_draw_has_no_shortage(study: Study, dam: Dam, count: Int) {
-  require 0 <= count <= study.months.size
-  claim shortages_in(study, dam, 0, count) == 0
+// Of two runs, one that begins no higher and draws no less has no fewer short months.
+proof fn compare_runs(study: Study, a: Dam, b: Dam, a_draw: Volume, b_draw: Volume) {
+  require a.capacity == b.capacity
+  claim if a.initial <= b.initial and a_draw >= b_draw {
+    shortages(study, a, a_draw) >= shortages(study, b, b_draw)
+  }
 
-  if count > 0 { no_draw_has_no_shortage(study, dam, count - 1) }
+  claim if a.initial >= b.initial and a_draw <= b_draw {
+    shortages(study, a, a_draw) <= shortages(study, b, b_draw)
+  }
+
+  if a.initial <= b.initial and a_draw >= b_draw {
+    more_water_never_hurts(study, a, b, a_draw, b_draw, study.months.size)
+  }
+
+  if a.initial >= b.initial and a_draw <= b_draw {
+    more_water_never_hurts(study, b, a, b_draw, a_draw, study.months.size)
+  }
 }
 
-// The search counts the same short months that a trace shows.
-pub proof fn trace_shows_shortages(study: Study, dam: Dam, draw: Volume, trace: [Balance]) {
-  require trace.size <= study.months.size
-  require every at, month in trace { month == study.replayed(dam, draw, at) }
-  claim trace.count(month => month.supply < month.demand)
-    == shortages_in(study, dam, draw, trace.size)
+proof fn initial_is_high_enough(study: Study, dam: Dam, allowed: Size) {
+  claim is_high_enough(dam.initial, study, dam, allowed)
 
-  if trace.size > 0 {
-    trace_shows_shortages(study, dam, draw, trace[..trace.size - 1])
+  prove every draw in 0..=max_volume {
+    shortages(study, dam, draw) <= most_shortages(study, dam, draw)
+  } by {
+    compare_runs(study, lowest_run(study, dam, draw), dam, draw, draw)
   }
 }

@@ -1,0 +1,169 @@
+part of runs
+
+import ../balance { Balance }
+import ../demand { more_draw_asks_more }
+import ../evaporation { more_leaves_more, more_loses_more }
+
+// A run with more water to start from and a smaller draw never has less in storage, and never has
+// more short months.
+pub proof fn more_water_never_hurts(
+  study: Study,
+  lower: Dam,
+  higher: Dam,
+  more: Volume,
+  less: Volume,
+  count: Int,
+) {
+  require lower.capacity == higher.capacity, lower.initial <= higher.initial
+  require less <= more, 0 <= count <= study.months.size
+  claim study.storage_after(lower, more, count) <= study.storage_after(higher, less, count)
+  claim shortages_in(study, higher, less, count) <= shortages_in(study, lower, more, count)
+
+  if count > 0 {
+    more_water_never_hurts(study, lower, higher, more, less, count - 1)
+
+    spec month = study.months[count - 1]
+    spec low = study.storage_after(lower, more, count - 1)
+    spec high = study.storage_after(higher, less, count - 1)
+    more_leaves_more(study.evaporation[month.calendar], low, high)
+
+    // With no more water to start from, the larger draw also asks for no less.
+    more_draw_asks_more(study.season, less, more, month.calendar)
+  }
+}
+
+// Two runs with the same draw never move apart.
+proof fn head_start_never_grows(study: Study, lower: Dam, higher: Dam, draw: Volume, count: Int) {
+  require lower.capacity == higher.capacity, lower.initial <= higher.initial
+  require 0 <= count <= study.months.size
+  claim study.storage_after(higher, draw, count) - study.storage_after(lower, draw, count)
+    <= higher.initial - lower.initial
+
+  if count > 0 {
+    head_start_never_grows(study, lower, higher, draw, count - 1)
+    more_water_never_hurts(study, lower, higher, draw, draw, count - 1)
+
+    spec low = study.storage_after(lower, draw, count - 1)
+    spec high = study.storage_after(higher, draw, count - 1)
+    more_loses_more(study.evaporation[study.months[count - 1].calendar], low, high)
+  }
+}
+
+// The lowest run doesn't fall. Unless it's the first, it ends just where it began.
+pub proof fn lowest_run_holds(study: Study, dam: Dam, draw: Volume) {
+  decreases dam.initial
+
+  spec lowest = lowest_run(study, dam, draw)
+  spec after = next_run(study, lowest, draw)
+  claim lowest.initial <= after.initial and (lowest == dam or lowest == after)
+
+  spec next = next_run(study, dam, draw)
+  if next.initial < dam.initial {
+    lowest_run_holds(study, next, draw)
+    more_water_never_hurts(study, next, dam, draw, draw, study.months.size)
+  }
+}
+
+// One run from any start tells which side of it the lowest run begins on.
+pub proof fn run_points_to_lowest(study: Study, dam: Dam, draw: Volume, start: Volume) {
+  require start <= dam.initial
+
+  spec lowest = lowest_run(study, dam, draw)
+  spec end = next_run(study, dam.starting_at(start), draw).initial
+  claim if end < start { lowest.initial <= end } else { min(end, dam.initial) <= lowest.initial }
+
+  lowest_run_holds(study, dam, draw)
+  spec tried = dam.starting_at(start)
+  if start <= lowest.initial {
+    head_start_never_grows(study, tried, lowest, draw, study.months.size)
+    more_water_never_hurts(study, tried, lowest, draw, draw, study.months.size)
+  } else {
+    more_water_never_hurts(study, lowest, tried, draw, draw, study.months.size)
+    if end >= start { lowest_is_above(study, dam, draw, start) }
+  }
+}
+
+// The runs never fall past a start whose own run doesn't fall.
+proof fn lowest_is_above(study: Study, dam: Dam, draw: Volume, start: Volume) {
+  decreases dam.initial
+  require start <= dam.initial, start <= next_run(study, dam.starting_at(start), draw).initial
+  claim start <= lowest_run(study, dam, draw).initial
+
+  spec next = next_run(study, dam, draw)
+  more_water_never_hurts(study, dam.starting_at(start), dam, draw, draw, study.months.size)
+  if next.initial < dam.initial { lowest_is_above(study, next, draw, start) }
+}
+
+// How many runs go before the lowest.
+pub spec fn runs_before_lowest(study: Study, dam: Dam, draw: Volume) -> Int {
+  decreases dam.initial
+  claim result >= 0
+
+  next = next_run(study, dam, draw)
+  if next.initial < dam.initial { runs_before_lowest(study, next, draw) + 1 } else { 0 }
+}
+
+pub proof fn lowest_run_happens(study: Study, dam: Dam, draw: Volume) {
+  decreases dam.initial
+  claim run_after(study, dam, draw, runs_before_lowest(study, dam, draw))
+    == lowest_run(study, dam, draw)
+
+  spec next = next_run(study, dam, draw)
+  if next.initial < dam.initial {
+    lowest_run_happens(study, next, draw)
+    skip_first_run(study, dam, draw, runs_before_lowest(study, next, draw))
+  }
+}
+
+proof fn skip_first_run(study: Study, dam: Dam, draw: Volume, count: Int) {
+  require count >= 0
+  claim run_after(study, dam, draw, count + 1)
+    == run_after(study, next_run(study, dam, draw), draw, count)
+
+  if count > 0 { skip_first_run(study, dam, draw, count - 1) }
+}
+
+pub proof fn no_run_is_lower(study: Study, dam: Dam, draw: Volume, count: Int) {
+  spec lowest = lowest_run(study, dam, draw)
+  claim lowest.initial <= run_after(study, dam, draw, count).initial
+
+  if count > 0 {
+    no_run_is_lower(study, dam, draw, count - 1)
+    lowest_run_holds(study, dam, draw)
+    spec before = run_after(study, dam, draw, count - 1)
+    more_water_never_hurts(study, lowest, before, draw, draw, study.months.size)
+  }
+}
+
+// A larger draw's lowest run begins no higher, and has no fewer short months. That's what lets a
+// binary search find the largest draw.
+pub proof fn drawing_more_never_helps(study: Study, dam: Dam, less: Volume, more: Volume) {
+  require less <= more
+  claim lowest_run(study, dam, more).initial <= lowest_run(study, dam, less).initial
+  claim most_shortages(study, dam, less) <= most_shortages(study, dam, more)
+
+  spec lower = lowest_run(study, dam, more)
+  lowest_run_holds(study, dam, more)
+  more_water_never_hurts(study, lower, lower, more, less, study.months.size)
+  lowest_is_above(study, dam, less, lower.initial)
+  more_water_never_hurts(study, lower, lowest_run(study, dam, less), more, less, study.months.size)
+}
+
+pub proof fn no_draw_has_no_shortage(study: Study, dam: Dam, count: Int) {
+  require 0 <= count <= study.months.size
+  claim shortages_in(study, dam, 0, count) == 0
+
+  if count > 0 { no_draw_has_no_shortage(study, dam, count - 1) }
+}
+
+// The search counts the same short months that a trace shows.
+pub proof fn trace_shows_shortages(study: Study, dam: Dam, draw: Volume, trace: [Balance]) {
+  require trace.size <= study.months.size
+  require every at, month in trace { month == study.replayed(dam, draw, at) }
+  claim trace.count(month => month.supply < month.demand)
+    == shortages_in(study, dam, draw, trace.size)
+
+  if trace.size > 0 {
+    trace_shows_shortages(study, dam, draw, trace[..trace.size - 1])
+  }
+}

@@ -1,0 +1,82 @@
+part of yields
+
+import ../balance { Balance }
+import ../runs {
+  lowest_run_happens, lowest_run_holds, more_water_never_hurts, most_shortages, no_run_is_lower,
+  runs_before_lowest, trace_shows_shortages,
+}
+import ../study { full_years_deliver_the_draw }
+
+// Every run meets a target just when the lowest does.
+proof fn lowest_run_decides(study: Study, dam: Dam, draw: Volume, target: Reliability) {
+  require target.is_valid()
+
+  spec allowed = target.allowed_shortages(study.months.size)
+  claim meets(study, dam, draw, target) == (most_shortages(study, dam, draw) <= allowed)
+
+  spec lowest = lowest_run(study, dam, draw)
+  prove every runs: Runs {
+    shortages(study, run_after(study, dam, draw, runs.count), draw)
+      <= shortages(study, lowest, draw)
+  } by {
+    no_run_is_lower(study, dam, draw, runs.count)
+    more_water_never_hurts(
+      study,
+      lowest,
+      run_after(study, dam, draw, runs.count),
+      draw,
+      draw,
+      study.months.size,
+    )
+  }
+
+  lowest_run_happens(study, dam, draw)
+  spec before = Runs { count: runs_before_lowest(study, dam, draw) }
+  prove run_after(study, dam, draw, before.count) == lowest
+}
+
+// A record that repeats can't keep up a draw that's more than its inflow.
+proof fn river_covers_the_draw(study: Study, dam: Dam, draw: Volume) {
+  require not study.is_run_once, most_shortages(study, dam, draw) == 0
+  claim draw * (study.months.size / 12) <= study.months.sum(month => month.inflow)
+
+  spec lowest = lowest_run(study, dam, draw)
+  spec trace = study.trace(lowest, draw)
+  lowest_run_holds(study, dam, draw)
+  trace_shows_shortages(study, lowest, draw, trace)
+  full_years_deliver_the_draw(study, draw, trace)
+  years_add_up(trace, draw, study.months.size / 12)
+  supply_comes_from_somewhere(study, lowest, draw, trace, study.months.size)
+}
+
+proof fn years_add_up(trace: [Balance], draw: Volume, years: Int) {
+  require 0 <= 12 * years <= trace.size
+  require every first in 0..trace.size - 11 {
+    draw <= trace[first..first + 12].sum(month => month.supply)
+  }
+
+  claim draw * years <= trace[..12 * years].sum(month => month.supply)
+
+  if years > 0 {
+    years_add_up(trace, draw, years - 1)
+    spec first = 12 * (years - 1)
+    prove draw <= trace[first..first + 12].sum(month => month.supply)
+  }
+}
+
+proof fn supply_comes_from_somewhere(
+  study: Study,
+  dam: Dam,
+  draw: Volume,
+  trace: [Balance],
+  count: Int,
+) {
+  require 0 <= count <= trace.size, trace.size == study.months.size
+  require every at, month in trace { month == study.replayed(dam, draw, at) }
+  claim trace[..count].sum(month => month.supply) + study.storage_after(dam, draw, count)
+    <= dam.initial + study.months[..count].sum(month => month.inflow)
+
+  if count > 0 {
+    supply_comes_from_somewhere(study, dam, draw, trace, count - 1)
+  }
+}
