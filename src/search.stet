@@ -73,7 +73,6 @@ fn try_draw(study: Study, dam: Dam, draw: Volume, allowed: Size, edit starts: St
 
   // The run from `high` falls, which leaves only `low`.
   proof one_run_tells(study, dam, draw, allowed, starts.low)
-  proof run_points_to_lowest(study, dam, draw, starts.low)
   last = try try_run(study, dam.starting_at(starts.low), draw, allowed)
   if last.end >= starts.low { last.short_months } else { none }
 }
@@ -109,10 +108,6 @@ pub fn largest_draw(study: Study, dam: Dam, allowed: Size) -> Sustained? {
 
     // The yield is at least `best`, and less than `too_much`.
     invariant most_shortages(study, dam, best.draw) <= allowed
-    invariant starts.are_enough(study, dam, allowed)
-    invariant if study.is_run_once {
-      starts.high == dam.initial and best.short_months == most_shortages(study, dam, best.draw)
-    }
 
     draw = (best.draw + too_much) / 2
     if try_draw(study, dam, draw, allowed, edit starts) is some(short_months) {

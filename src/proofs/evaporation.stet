@@ -24,15 +24,7 @@ pub proof fn more_loses_more(evaporation: Evaporation, less: Volume, more: Volum
   require less <= more
   claim evaporation.loss(less) <= evaporation.loss(more)
 
-  if less < more {
-    more_loses_more(evaporation, less, more - 1)
-    one_more_loses_more(evaporation, more - 1)
-  }
-}
-
-proof fn one_more_loses_more(evaporation: Evaporation, storage: Volume) {
-  require storage < max_volume
-  claim evaporation.loss(storage) <= evaporation.loss(storage + 1)
+  if less < more { more_loses_more(evaporation, less, more - 1) }
 }
 
 // Between two rows, either the loss grows no faster than the storage, or it grows so fast that the

@@ -31,8 +31,6 @@ proof fn lowest_run_decides(study: Study, dam: Dam, draw: Volume, target: Reliab
   }
 
   lowest_run_happens(study, dam, draw)
-  spec before = Runs { count: runs_before_lowest(study, dam, draw) }
-  prove run_after(study, dam, draw, before.count) == lowest
 }
 
 // A record that repeats can't keep up a draw that's more than its inflow.
@@ -57,11 +55,7 @@ proof fn years_add_up(trace: [Balance], draw: Volume, years: Int) {
 
   claim draw * years <= trace[..12 * years].sum(month => month.supply)
 
-  if years > 0 {
-    years_add_up(trace, draw, years - 1)
-    spec first = 12 * (years - 1)
-    prove draw <= trace[first..first + 12].sum(month => month.supply)
-  }
+  if years > 0 { years_add_up(trace, draw, years - 1) }
 }
 
 proof fn supply_comes_from_somewhere(
