@@ -7,8 +7,8 @@ import ./src/balance { Balance }
 import ./src/refusal { Refusal }
 import ./src/reliability { Reliability }
 import ./src/runs {
-  Runs, find_lowest_run, lowest_run, lowest_run_happens, lowest_run_holds, no_run_is_lower,
-  run_after, runs_before_lowest, shortages, trace_shows_shortages,
+  Runs, find_lowest_run, lowest_run, lowest_run_holds, lowest_run_is_lowest, run_after, shortages,
+  trace_shows_shortages,
 }
 import ./src/search { largest_draw }
 import ./src/study { Storage, Study, full_years_deliver_the_draw }
@@ -154,12 +154,5 @@ export fn fill_trace(study: Study, storage: Storage, draw: Int, edit trace: [Bal
   proof trace_shows_shortages(study, lowest, checked_draw, trace)
   proof full_years_deliver_the_draw(study, checked_draw, trace)
   proof lowest_run_holds(study, dam, checked_draw)
-  proof lowest_run_happens(study, dam, checked_draw)
-  spec before = Runs { count: runs_before_lowest(study, dam, checked_draw) }
-  prove trace[0].start == run_after(study, dam, checked_draw, before.count).initial
-  prove every runs: Runs {
-    lowest.initial <= run_after(study, dam, checked_draw, runs.count).initial
-  } by {
-    no_run_is_lower(study, dam, checked_draw, runs.count)
-  }
+  proof lowest_run_is_lowest(study, dam, checked_draw)
 }

@@ -9,26 +9,6 @@ import ./units { Volume, max_volume }
 // The starting storages that a search still has to try.
 data Starts { low: Volume, high: Volume } where low <= high
 
-spec fn Starts.are_enough(self, study: Study, dam: Dam, allowed: Size) -> Bool {
-  is_low_enough(@low, study, dam, allowed) and is_high_enough(@high, study, dam, allowed)
-}
-
-// Whether no draw that can be sustained has a run that begins below `start`.
-spec fn is_low_enough(start: Volume, study: Study, dam: Dam, allowed: Size) -> Bool {
-  every draw in 0..=max_volume {
-    if most_shortages(study, dam, draw) <= allowed { start <= lowest_run(study, dam, draw).initial }
-  }
-}
-
-// Whether every draw that can be sustained has few enough short months in a run from `start`.
-spec fn is_high_enough(start: Volume, study: Study, dam: Dam, allowed: Size) -> Bool {
-  start <= dam.initial and every draw in 0..=max_volume {
-    if most_shortages(study, dam, draw) <= allowed {
-      shortages(study, dam.starting_at(start), draw) <= allowed
-    }
-  }
-}
-
 // Returns none if some run has more than `allowed` short months. Otherwise it shows that none has,
 // by finding a start whose run has that few and doesn't fall, since no run ever begins below such a
 // start. It returns that run's short months.
@@ -63,6 +43,8 @@ fn try_draw(study: Study, dam: Dam, draw: Volume, allowed: Size, edit starts: St
     proof run_points_to_lowest(study, dam, draw, start)
     outcome = run(study, dam.starting_at(start), draw)
     (falls, is_met) = (outcome.end < start, outcome.short_months <= allowed)
+
+    // A start that's only too low, or only too high, leaves the draw open but halves the starts.
     match (falls, is_met) {
       (false, true) => return outcome.short_months
       (true, false) => return none

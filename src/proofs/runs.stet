@@ -94,8 +94,22 @@ proof fn lowest_is_above(study: Study, dam: Dam, draw: Volume, start: Volume) {
   if next.initial < dam.initial { lowest_is_above(study, next, draw, start) }
 }
 
-// How many runs go before the lowest.
-pub spec fn runs_before_lowest(study: Study, dam: Dam, draw: Volume) -> Int {
+// The lowest run is one that really happens, and none begins lower.
+pub proof fn lowest_run_is_lowest(study: Study, dam: Dam, draw: Volume) {
+  spec lowest = lowest_run(study, dam, draw)
+  claim any runs: Runs { run_after(study, dam, draw, runs.count) == lowest }
+  claim every runs: Runs {
+    lowest.initial <= run_after(study, dam, draw, runs.count).initial
+  } by {
+    no_run_is_lower(study, dam, draw, runs.count)
+  }
+
+  lowest_run_happens(study, dam, draw)
+  spec before = Runs { count: runs_before_lowest(study, dam, draw) }
+  prove run_after(study, dam, draw, before.count) == lowest
+}
+
+spec fn runs_before_lowest(study: Study, dam: Dam, draw: Volume) -> Int {
   decreases dam.initial
   claim result >= 0
 
@@ -103,7 +117,7 @@ pub spec fn runs_before_lowest(study: Study, dam: Dam, draw: Volume) -> Int {
   if next.initial < dam.initial { runs_before_lowest(study, next, draw) + 1 } else { 0 }
 }
 
-pub proof fn lowest_run_happens(study: Study, dam: Dam, draw: Volume) {
+proof fn lowest_run_happens(study: Study, dam: Dam, draw: Volume) {
   decreases dam.initial
   claim run_after(study, dam, draw, runs_before_lowest(study, dam, draw))
     == lowest_run(study, dam, draw)
@@ -123,7 +137,7 @@ proof fn skip_first_run(study: Study, dam: Dam, draw: Volume, count: Int) {
   if count > 0 { skip_first_run(study, dam, draw, count - 1) }
 }
 
-pub proof fn no_run_is_lower(study: Study, dam: Dam, draw: Volume, count: Int) {
+proof fn no_run_is_lower(study: Study, dam: Dam, draw: Volume, count: Int) {
   spec lowest = lowest_run(study, dam, draw)
   claim lowest.initial <= run_after(study, dam, draw, count).initial
 

@@ -5,6 +5,26 @@ import ../runs {
   run_points_to_lowest,
 }
 
+spec fn Starts.are_enough(self, study: Study, dam: Dam, allowed: Size) -> Bool {
+  is_low_enough(@low, study, dam, allowed) and is_high_enough(@high, study, dam, allowed)
+}
+
+// Whether no draw that can be sustained has a run that begins below `start`.
+spec fn is_low_enough(start: Volume, study: Study, dam: Dam, allowed: Size) -> Bool {
+  every draw in 0..=max_volume {
+    if most_shortages(study, dam, draw) <= allowed { start <= lowest_run(study, dam, draw).initial }
+  }
+}
+
+// Whether every draw that can be sustained has few enough short months in a run from `start`.
+spec fn is_high_enough(start: Volume, study: Study, dam: Dam, allowed: Size) -> Bool {
+  start <= dam.initial and every draw in 0..=max_volume {
+    if most_shortages(study, dam, draw) <= allowed {
+      shortages(study, dam.starting_at(start), draw) <= allowed
+    }
+  }
+}
+
 // What one run shows about its draw, and about where the search still has to look.
 proof fn one_run_tells(study: Study, dam: Dam, draw: Volume, allowed: Size, start: Volume) {
   require start <= dam.initial

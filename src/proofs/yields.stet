@@ -2,8 +2,8 @@ part of yields
 
 import ../balance { Balance }
 import ../runs {
-  lowest_run_happens, lowest_run_holds, more_water_never_hurts, most_shortages, no_run_is_lower,
-  runs_before_lowest, trace_shows_shortages,
+  lowest_run_holds, lowest_run_is_lowest, more_water_never_hurts, most_shortages,
+  trace_shows_shortages,
 }
 import ../study { full_years_deliver_the_draw }
 
@@ -15,11 +15,11 @@ proof fn lowest_run_decides(study: Study, dam: Dam, draw: Volume, target: Reliab
   claim meets(study, dam, draw, target) == (most_shortages(study, dam, draw) <= allowed)
 
   spec lowest = lowest_run(study, dam, draw)
+  lowest_run_is_lowest(study, dam, draw)
   prove every runs: Runs {
     shortages(study, run_after(study, dam, draw, runs.count), draw)
       <= shortages(study, lowest, draw)
   } by {
-    no_run_is_lower(study, dam, draw, runs.count)
     more_water_never_hurts(
       study,
       lowest,
@@ -29,8 +29,6 @@ proof fn lowest_run_decides(study: Study, dam: Dam, draw: Volume, target: Reliab
       study.months.size,
     )
   }
-
-  lowest_run_happens(study, dam, draw)
 }
 
 // A record that repeats can't keep up a draw that's more than its inflow.
