@@ -28,14 +28,16 @@ To ship the library, build it with `release` in place of `build`.
 #include "reservoir.h"
 
 int main(void) {
-  reservoir_Inflow record[] = {{2017, 11, 900}, {2017, 12, 100}, {2018, 1, 0}, {2018, 2, 900}};
+  reservoir_Inflow record[] = {
+    {2017, 7, 900}, {2017, 8, 700}, {2017, 9, 400}, {2017, 10, 200}, {2017, 11, 90}, {2017, 12, 0},
+    {2018, 1, 0},   {2018, 2, 0},   {2018, 3, 40},  {2018, 4, 100},  {2018, 5, 300}, {2018, 6, 650},
+  };
   reservoir_AreaRow areas[] = {{.volume = 0, .area = 0}, {.volume = 1000, .area = 200}};
   reservoir_Inputs inputs = {
-    .record = {record, 4},
+    .record = {record, 12},
     .shares = {{12, 11, 10, 8, 7, 6, 6, 6, 7, 8, 9, 10}},
     .evaporation = {{230, 190, 160, 100, 60, 45, 45, 60, 85, 135, 185, 220}},
     .areas = {areas, 2},
-    .is_run_once = true,  // A short outlook. Leave this out, and give whole years, for a promise.
   };
   reservoir_StudyOrRefusal study = reservoir_Study_new(&inputs);
   if (study.kind == reservoir_StudyOrRefusal_failed) return 1;  // study.failed says why.
@@ -86,8 +88,8 @@ in any month. A draw meets a target only if every run does, each counted on its 
 A trace shows the *lowest run*, which is the one that begins with the least storage, so its first
 month may start below your initial volume. An entry's short months are those in its yield's trace,
 and its drought is picked from the trace at one cubic metre more. **A drought that crosses from the
-record's end to its start counts as two.** The part at the end is marked as not refilled, and the
-part at the start begins with the record's first month.
+record's end to its start counts as two,** each with its own shortfall. The part at the end is
+marked as not refilled, and the part at the start begins with the record's first month.
 
 For a short outlook from today's storage, set `is_run_once` in the inputs. The record is then run
 once from the initial volume, and may have any length.
@@ -105,33 +107,39 @@ yield at 100% is 226 million.
 - **Only a negative inflow means "no reading".** A marker of 99999999 in place of July 2017 is taken
   for water, and gives 248 million.
 - **The area at the month's start evaporates.** That understates the loss while the level rises,
-  and overstates it while the level falls.
+  and overstates it while the level falls. On a shelf that's shallow enough to dry up, the loss is
+  cut.
 - **Whole years that are missing from either end can't be noticed,** and nor can any months there if
   the record is run once. Cut off after 2016, the sample gives 292 million.
 - **The critical drought is the one with the greatest shortfall.** That changes no yield, but below
   100% it needn't be the longest drought, or the one whose next short month breaks the target.
 
 ### Speed
-One entry of a table takes about 0.07 s on a record of 10,000 years, and the time grows in step with
-the record. Nine entries on 100,000 years took 6 to 8 s and 115 MB.
+One entry of a table takes about 0.2 s on a record of 10,000 years, or 0.1 s if it's run once. A
+storage of 10^15 that's very slow to settle took up to 0.5 s. The time grows in step with the
+record. Nine entries on 100,000 years took 15 s, or 8 s when run once, and 115 MB.
 
 ## What's proved
-For every input:
+For every input, and both kinds of record:
+- A trace is a run that really happens from your initial volume, and no run begins lower. If the
+  record repeats, the trace ends with at least the storage that it began with.
 - Every month of a trace balances exactly, and starts where the last one ended. Storage stays
   between zero and capacity. Only an empty reservoir is short, and only a full one spills.
 - A month's evaporation is your depth for that calendar month times your table's area at the
   starting storage, rounded up, and no more than the water that's there. It's cut only if the table
   has a shelf that's shallower than that depth, and then just enough that a fuller reservoir isn't
   left with less. src/loss_rule.stet states the rule.
-- Every yield meets its target when it's replayed, with the number of short months that the table
-  gives. No larger draw meets it, up to the limit of 10^15.
+- Every yield meets its target in every run, however often the record repeats. Each larger draw, up
+  to the limit of 10^15, misses it in some run. The yield's trace has the number of short months
+  that the table gives.
+- If the record repeats, a yield with no short month is no more than the mean yearly inflow.
 - Every entry's drought is in the trace that you get by drawing one cubic metre more than the yield.
   No drought there has more unmet demand, and no earlier one has as much. Its three months are in
   order, and each is an index into your record.
 - Any twelve months in a row with no shortage deliver at least the draw, and less than 12 cubic
   metres more.
 - A record is refused if a month inside it is missing, repeated, out of order or has a negative
-  inflow. Months that are missing from either end can't be noticed.
+  inflow. One that repeats is also refused unless it's whole years.
 - Inputs within the limits in NOTES.md are accepted, unless a target is so low that even a draw of
   10^15 meets it. That refuses the whole table. A refused call leaves your array as it was.
 - A bad storage, target or table size is refused before any yield is searched for.
@@ -146,14 +154,16 @@ NOTES.md is only tested.
 
 ## What's only tested
 - The words of each refusal's message.
+- How long a call takes. On 10,000 ordinary years, a table that repeats has to take at most three
+  times as long as one that's run once.
 - The calls from C. Yields, droughts and evaporation on 10,000 years are checked by sums done in C,
   and several threads share a study.
 - The sample program. Its table is compared with one that it printed earlier, and it has to refuse
-  a file that it can't read in full.
+  a file that it can't read in full. It accepts one byte-order mark, at the very start.
 
 A claim can be misstated, so the tests also compare traces, yields and droughts with a plain
-version. It tries every draw on reservoirs of up to 30 cubic metres, and replays the yield and one
-unit more on those of up to 10^10.
+version, which goes through the runs one by one. It tries every draw on reservoirs of up to 30 cubic
+metres, and replays the yield and one unit more on those of up to 10^10.
 
 Your program has to pass true pointers and sizes, and only studies and refusals that the library
 made. Running out of memory aborts it, unless the call is made inside `reservoir_TRY`, which
