@@ -9,16 +9,19 @@ Each holds for a record that repeats, and for one that's run once.
 1. No water appears or vanishes. Every month, starting storage plus inflow equals supply,
    evaporation, spill and ending storage exactly, and the next month starts where this one ended.
 2. Storage never goes below zero or above capacity.
-3. A yield that we're given meets its reliability target when we replay it. Unless we ask for one
-   run, it meets it in every run, however often the record repeats.
+3. A yield that we're given meets its whole target, both the count and any limit, when we replay it.
+   Unless we ask for one run, it meets it in every run, however often the record repeats.
 4. No larger draw would have met that target.
-5. A year with no shortage delivers at least the water that was promised.
+5. A whole year with no shortage delivers at least the water that was promised.
 6. A sequence with a missing month is refused.
 7. A bad number is refused with a reason. It never stops our program, or half fills a table.
 8. A refusal names something that's really wrong, at the first bad entry of that array.
 9. Evaporation comes from the depths and the area table that we gave.
 10. A yield's drought is the worst one at one unit more, and its months are inside our record.
 11. A trace is a run that really happens from our initial volume, and no run begins lower.
+12. At a yield with a limit, no water year lacks more than that, in any run or across the join of
+    two runs.
+13. Every month is in exactly one water year, and the years' figures add up to the trace's exactly.
 
 ## Other rules
 - A negative inflow is taken for a missing reading, such as -9999, and is refused. So is a negative
@@ -30,15 +33,25 @@ Each holds for a record that repeats, and for one that's run once.
 - Where the area grows so steeply that a fuller reservoir would be left with less than an emptier
   one, the loss is cut to leave them the same. A shallow shelf dries up, and stops losing water.
 - The caller chooses each storage's initial volume, which is what the first run begins with.
-- A target's allowance of short months rounds down, and a target of 0 is refused.
+- A named month for the water year has to be from 1 to 12. Naming 0 is refused, and isn't taken for
+  naming none.
+- A target's allowance of short months or years rounds down, and a target of 0 is refused. Only
+  whole water years earn an allowance, so a record with none allows no short year.
+- A limit is from 0 to 10^15, and a limit of 0 allows no shortage. A part-year gets the whole limit.
+  One out of range is refused as a bad target, whose one message names both of a target's rules.
 - If a target is so low that even a draw of 10^15 meets it, the whole table is refused, and the
-  refusal names that entry. That happens when every month with a demand is allowed to be short.
+  refusal names that entry. That happens when every month with a demand is allowed to be short, and
+  there's no limit that such a draw breaks.
+- If water years tie for the greatest shortfall, the earliest listed is the worst.
+- One cubic metre more breaks the count, or the limit, if it does so in any run.
 - If droughts tie, the earliest is critical. One that the record ends in is marked as not refilled.
 - A capacity of 0 is always full, so each short month is then a drought of its own, and is marked as
   refilled even if it's the record's last.
 - The sample program skips blank lines, and refuses any other line that isn't three whole numbers.
   Lines end in a line feed, with or without carriage returns before it. The last needn't have one.
   The file may begin with one UTF-8 byte-order mark. A mark anywhere else is refused.
+- The sample program refuses an option that's given twice. Without `--years`, its trace is by month
+  even if a water year is named.
 - An array to fill must have exactly the right size.
 - Volumes, draws and shares go up to 10^15, areas to 10^12, and evaporation to 10^6 mm a month, so
   that the arithmetic fits in 64 bits.
