@@ -156,3 +156,6 @@ export fn fill_trace(study: Study, storage: Storage, draw: Int, edit trace: [Bal
   proof lowest_run_holds(study, dam, checked_draw)
   proof lowest_run_is_lowest(study, dam, checked_draw)
 }
+
+// Returns how many water years the record has, including any part-years.
+export fn count_water_years(study: Study) -> Int { study.years.count }

@@ -39,6 +39,8 @@ pub type Refusal =
   | wrong_size
   // The record repeats, but its length isn't a multiple of twelve months.
   | partial_year
+  // The month that's named to begin a water year isn't from 1 to 12.
+  | bad_water_year
 
 // Describes a refusal in English.
 export fn Refusal.message(self) -> Text {
@@ -63,5 +65,6 @@ export fn Refusal.message(self) -> Text {
     :wrong_size => "the array to fill doesn't have exactly one entry for each result"
     :partial_year =>
       "a record that repeats needs a multiple of 12 months, so give whole years or ask for one run"
+    :bad_water_year => "the month that begins a water year isn't from 1 to 12"
   }
 }

@@ -27,4 +27,5 @@ test "a refusal with no index says what's wrong" {
     == "the array to fill doesn't have exactly one entry for each result"
   expect Refusal.partial_year.message()
     == "a record that repeats needs a multiple of 12 months, so give whole years or ask for one run"
+  expect Refusal.bad_water_year.message() == "the month that begins a water year isn't from 1 to 12"
 }

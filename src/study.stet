@@ -8,7 +8,8 @@ import ./evaporation { Evaporation, are_valid_depths, is_depth_fault, read_evapo
 import ./record { Inflow, Month, is_complete, is_copy_of, is_record_fault, read_record }
 import ./refusal { Refusal }
 import ./surface { AreaRow, is_area_fault, is_valid_table, read_surface }
-import ./units { Volume }
+import ./units { CalendarMonth, Volume }
+import ./years { Years, is_valid_year_start, read_year_start }
 
 // What's known about a site.
 pub data Inputs {
@@ -23,6 +24,9 @@ pub data Inputs {
   // Whether the record is run just once, for a short outlook from today's storage. Otherwise it
   // has to be whole years, and it repeats without end, each run beginning with what the last left.
   is_run_once: Bool = false,
+  // The calendar month that begins a water year, where January is 1. If there's none, it's the
+  // record's first month.
+  water_year_start: Int? = none,
 }
 
 // A size of reservoir to try, in cubic metres.
@@ -48,10 +52,13 @@ pub type Study {
   pub readonly evaporation: List<Evaporation>,
   pub readonly max_capacity: Volume,
   pub readonly is_run_once: Bool,
+  pub readonly year_start: CalendarMonth,
+  pub readonly years: Years,
 }
   claim @months.size > 0 and @evaporation.size == 12
   claim @is_run_once or @months.size % 12 == 0
   claim every at, month in @months { month.calendar == (@months[0].calendar + at) % 12 }
+  claim @years.are_for(@months.size, (@year_start + 12 - @months[0].calendar) % 12, @is_run_once)
 
 // Checks a site's inputs, and copies them.
 export fn Study.new(inputs: Inputs) -> Study fails Refusal {
@@ -60,9 +67,14 @@ export fn Study.new(inputs: Inputs) -> Study fails Refusal {
       and (inputs.is_run_once or inputs.record.size % 12 == 0)
       and are_valid_shares(inputs.shares)
       and is_valid_table(inputs.areas)
-      and are_valid_depths(inputs.evaporation))
+      and are_valid_depths(inputs.evaporation)
+      and is_valid_year_start(inputs.water_year_start))
   claim if succeeds { is_copy_of(result.months, inputs.record) }
   claim if succeeds { result.is_run_once == inputs.is_run_once }
+  claim if succeeds {
+    result.year_start + 1 == (inputs.water_year_start else inputs.record[0].month)
+  }
+
   claim if succeeds {
     every month in 0..12 { result.season.shares[month] == inputs.shares[month] }
   }
@@ -83,6 +95,7 @@ export fn Study.new(inputs: Inputs) -> Study fails Refusal {
       or is_share_fault(refusal, inputs.shares)
       or is_area_fault(refusal, inputs.areas)
       or is_depth_fault(refusal, inputs.evaporation)
+      or (refusal is :bad_water_year and not is_valid_year_start(inputs.water_year_start))
   }
 
   months = read_record(inputs.record)
@@ -91,12 +104,16 @@ export fn Study.new(inputs: Inputs) -> Study fails Refusal {
   season = read_season(inputs.shares)
   surface = read_surface(inputs.areas)
   evaporation = read_evaporation(surface, inputs.evaporation)
+  year_start = read_year_start(inputs.water_year_start, months[0].calendar)
+  years = Years(months.size, (year_start + 12 - months[0].calendar) % 12, inputs.is_run_once)
   Study {
     months,
     season,
     evaporation,
     max_capacity: surface.top(),
     is_run_once: inputs.is_run_once,
+    year_start,
+    years,
   }
 }
 

@@ -18,6 +18,7 @@ pub data Site {
   evaporation: [Int; 12] = [0; 12],
   areas: List<AreaRow> = [AreaRow { volume: 0, area: 0 }, AreaRow { volume: 1000, area: 1000 }],
   is_run_once: Bool = true,
+  water_year_start: Int? = none,
 }
 
 pub fn Site.study(self) -> Study {
@@ -32,6 +33,7 @@ pub fn Site.study(self) -> Study {
     evaporation: @evaporation,
     areas: @areas,
     is_run_once: @is_run_once,
+    water_year_start: @water_year_start,
   })
 }
 
