@@ -13,6 +13,7 @@ import ./src/runs {
 import ./src/search { largest_draw }
 import ./src/study { Storage, Study, full_years_deliver_the_draw }
 import ./src/units { Volume, max_volume }
+import ./src/yearly { WaterYear, replay_years }
 import ./src/yields { Yield, can_tabulate, is_table, is_table_fault, tabulate }
 
 // Finds the yield of each storage at each target. `table` needs one entry for each pair, and gets
@@ -159,3 +160,34 @@ export fn fill_trace(study: Study, storage: Storage, draw: Int, edit trace: [Bal
 
 // Returns how many water years the record has, including any part-years.
 export fn count_water_years(study: Study) -> Int { study.years.count }
+
+// Replays the same run as fill_trace, and adds it up by water year. `years` needs count_water_years
+// entries, and gets them in the order of their first months.
+export fn fill_water_years(study: Study, storage: Storage, draw: Int, edit years: [WaterYear])
+    fails Refusal {
+  claim succeeds
+    == (study.allows(storage)
+      and 0 <= draw <= max_volume
+      and years.size == count_water_years(study))
+  claim if fails { years == old years }
+  claim if fails refusal {
+    match refusal {
+      :bad_draw => not 0 <= draw <= max_volume
+      :wrong_size => years.size != count_water_years(study)
+      else => study.is_storage_fault(refusal, storage, 0)
+    }
+  }
+
+  // These are the years that a yield's target is judged by.
+  claim if succeeds {
+    every at, year in years {
+      year.is_of(study, lowest_run(study, study.dam_for(storage), draw), draw, at)
+    }
+  }
+
+  dam = study.read_storage(storage, 0)
+  checked_draw = Volume.of(draw) else fail :bad_draw
+  if years.size != study.years.count { fail :wrong_size }
+
+  replay_years(study, find_lowest_run(study, dam, checked_draw), checked_draw, edit years)
+}

@@ -7,6 +7,7 @@ import /src/record { Inflow }
 import /src/reliability { Reliability }
 import /src/study { Inputs, Storage, Study }
 import /src/surface { AreaRow }
+import /src/yearly { WaterYear }
 import /src/yields { Yield }
 
 // A site as a test describes it. By default demand is even, nothing evaporates, and the record is
@@ -43,6 +44,13 @@ pub fn Site.trace(self, storage: Storage, draw: Int) -> List<Balance> {
   months
 }
 
+pub fn Site.years(self, storage: Storage, draw: Int) -> List<WaterYear> {
+  study = @study()
+  var years = List.filled(reservoir.count_water_years(study), blank_year)
+  reservoir.fill_water_years(study, storage, draw, edit years)
+  years
+}
+
 pub fn Site.yields(self, storages: [Storage], targets: [Reliability]) -> List<Yield> {
   var table = List.filled(storages.size * targets.size, blank_yield)
   reservoir.fill_yield_table(@study(), storages, targets, edit table)
@@ -57,4 +65,12 @@ pub const blank_yield = Yield {
   draw: -1,
   short_months: -1,
   drought: Drought { first_month: -1, dry_month: -1, last_month: -1, has_refilled: false },
+}
+
+pub const blank_year = WaterYear {
+  first_month: -1,
+  months: -1,
+  demand: -1,
+  supply: -1,
+  short_months: -1,
 }

@@ -5,6 +5,7 @@ import /src/drought { Drought }
 import /src/reliability { Reliability }
 import /src/study { Storage }
 import /src/surface { AreaRow }
+import /src/yearly { WaterYear }
 import ./helpers { Site }
 
 import random
@@ -31,7 +32,9 @@ fn random_site(edit rng: random.Rng, largest: Int) -> Site {
 
   shares[rng.below(12)] = 3
   inflows = List.filled_by(1 + rng.below(30), _ => rng.below(largest))
-  Site { inflows, first_month: 1 + rng.below(12), shares, evaporation, areas }
+  first_month = 1 + rng.below(12)
+  water_year_start: Int? = if rng.below(4) == 0 { none } else { 1 + rng.below(12) }
+  Site { inflows, first_month, shares, evaporation, areas, water_year_start }
 }
 
 // The depth times the area, as one exact fraction that's rounded up.
@@ -86,6 +89,33 @@ fn trace_with(site: Site, storage: Storage, draw: Int, loss: fn(Int, Int) -> Int
 }
 
 fn short_months(trace: [Balance]) -> Int { trace.count(month => month.supply < month.demand) }
+
+fn begins_year(site: Site, at: Int) -> Bool {
+  (site.first_month - 1 + at) % 12 + 1 == (site.water_year_start else site.first_month)
+}
+
+// Cuts the trace wherever a water year begins. If the record repeats, a first piece that isn't the
+// start of a year is then moved to the end of the last.
+fn plain_years(site: Site, trace: [Balance]) -> List<WaterYear> {
+  var pieces = List<(Int, List<Balance>)>()
+  for at, month in trace {
+    if at == 0 or begins_year(site, at) { pieces.push((at, [])) }
+    pieces[pieces.size - 1].1.push(month)
+  }
+
+  if not site.is_run_once and not begins_year(site, 0) {
+    (_, opening) = pieces.remove(0)
+    pieces[pieces.size - 1].1.append(opening)
+  }
+
+  pieces.map(((first_month, months)) => WaterYear {
+    first_month,
+    months: months.size,
+    demand: months.sum(month => month.demand),
+    supply: months.sum(month => month.supply),
+    short_months: short_months(months),
+  })
+}
 
 // Grows a drought outward from each short month, and keeps the first of the worst.
 fn plain_drought(trace: [Balance], capacity: Int) -> Drought? {
@@ -162,6 +192,19 @@ test "a trace matches the plain version" (seed: Int) {
   storage = random_storage(edit rng, small)
   draw = rng.below(200)
   expect site.trace(storage, draw) == lowest(plain_runs(site, plain_losses(site), storage, draw))
+}
+
+test "a replay by year matches the plain version, and adds up to the trace" (seed: Int) {
+  var rng = random.new(seed)
+  site = of_each_kind(random_site(edit rng, small))
+  storage = random_storage(edit rng, small)
+  draw = rng.below(200)
+  (years, trace) = (site.years(storage, draw), site.trace(storage, draw))
+  expect years == plain_years(site, lowest(plain_runs(site, plain_losses(site), storage, draw)))
+  expect years.sum(year => year.months) == trace.size
+  expect years.sum(year => year.demand) == trace.sum(month => month.demand)
+  expect years.sum(year => year.supply) == trace.sum(month => month.supply)
+  expect years.sum(year => year.short_months) == short_months(trace)
 }
 
 test "a yield and its drought match those found by trying every draw" (seed: Int) {

@@ -1,7 +1,9 @@
 // Water years, with answers that were worked out by hand.
 
 import /reservoir
-import ./helpers { Site }
+import /src/study { Storage }
+import /src/units { max_volume }
+import ./helpers { Site, blank_year, full }
 
 // The 24 months from January 2001.
 const from_january = Site {
@@ -10,6 +12,11 @@ const from_january = Site {
 }
 
 const from_october = Site { ..from_january, water_year_start: 10 }
+
+// Places in that record.
+const january_2001 = 0
+const october_2001 = 9
+const october_2002 = 21
 
 fn once(site: Site) -> Site { Site { ..site, is_run_once: true } }
 
@@ -26,4 +33,49 @@ test "a water year begins with the record, unless a month is named" {
 test "a named month that isn't from 1 to 12 is refused" {
   month = each(0, 13, -1, Int.min_value(), Int.max_value())
   expect Site { ..from_january, water_year_start: month }.study() fails :bad_water_year
+}
+
+// Returns each year's first month, months, demand, supply and short months.
+fn by_year(site: Site, storage: Storage, draw: Int) -> List<(Int, Int, Int, Int, Int)> {
+  site.years(storage, draw)
+    .map(year => (year.first_month, year.months, year.demand, year.supply, year.short_months))
+}
+
+test "if the record repeats, its last and first months make the last year" {
+  expect by_year(from_october, full(0), 1080)
+    == [(october_2001, 12, 1080, 1080, 0), (october_2002, 12, 1080, 1010, 2)]
+}
+
+test "if the record is run once, each part-year stands alone" {
+  expect by_year(once(from_october), full(0), 1080) == [
+    (january_2001, 9, 810, 760, 1),
+    (october_2001, 12, 1080, 1080, 0),
+    (october_2002, 3, 270, 250, 1),
+  ]
+}
+
+test "the last year has its own run's first months, and not the next run's" {
+  // The first run begins empty and lacks 10 in January. It ends full, so no later run is short.
+  site = Site { ..from_october, inflows: [0] + List.filled(11, 100) }
+  expect by_year(site, Storage { capacity: 50, initial: 0 }, 120) == [(9, 12, 120, 110, 1)]
+}
+
+test "a year may ask for more than the largest volume, since its months round up" {
+  site = Site { ..from_october, inflows: List.filled(12, 0) }
+  expect by_year(site, full(0), max_volume) == [(9, 12, max_volume + 8, 0, 12)]
+}
+
+test "a replay by year refuses what a trace refuses" {
+  expect from_october.years(full(each(-1, 1001)), 0) fails :bad_capacity(0)
+  expect from_october.years(Storage { capacity: 10, initial: each(-1, 11) }, 0) fails :bad_initial(
+    0
+  )
+  expect from_october.years(full(10), each(-1, max_volume + 1)) fails :bad_draw
+}
+
+test "an array of years of the wrong size is refused, and left alone" {
+  (site, right_size) = each((from_october, 2), (once(from_october), 3))
+  var years = List.filled(each(0, right_size - 1, right_size + 1, 24), blank_year)
+  expect reservoir.fill_water_years(site.study(), full(0), 1080, edit years) fails :wrong_size
+  expect years.all(year => year == blank_year)
 }

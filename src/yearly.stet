@@ -1,0 +1,115 @@
+// Runs the record a water year at a time.
+
+import ./balance { Balance }
+import ./study { Dam, Study }
+import ./units { Volume }
+
+// What one water year asked for and got, in cubic metres.
+pub data WaterYear {
+  // An index into the record.
+  first_month: Int,
+  // It's 12, except in a part-year. If the record repeats, the last year may go past its end, and
+  // then has the same run's first months.
+  months: Int,
+  demand: Int,
+  // The year's shortfall is its demand less its supply.
+  supply: Int,
+  // The year is short if any of its months is.
+  short_months: Int,
+}
+
+// Whether the year's figures are the totals of these months.
+pub spec fn WaterYear.adds_up(self, months: [Balance]) -> Bool {
+  @months == months.size
+    and @demand == months.sum(month => month.demand)
+    and @supply == months.sum(month => month.supply)
+    and @short_months == months.count(month => month.supply < month.demand)
+}
+
+// One water year's months, when the record is run from its beginning.
+pub spec fn months_of(study: Study, dam: Dam, draw: Volume, year: Int) -> [Balance] {
+  require 0 <= year < study.years.count
+
+  trace = study.trace(dam, draw)
+  opening = if year == study.years.count - 1 { study.years.first_month(0) } else { 0 }
+  trace[study.years.first_month(year)..study.years.first_month(year + 1)] + trace[..opening]
+}
+
+pub spec fn WaterYear.is_of(self, study: Study, dam: Dam, draw: Volume, year: Int) -> Bool {
+  0 <= year < study.years.count
+    and @first_month == study.years.first_month(year)
+    and @adds_up(months_of(study, dam, draw, year))
+}
+
+// A run that has reached the start of a water year.
+pub data Progress {
+  storage: Volume,
+  // The months before the first year, which are kept for the last.
+  opening: WaterYear,
+}
+
+pub spec fn Progress.is_at(self, study: Study, dam: Dam, draw: Volume, year: Int) -> Bool {
+  0 <= year <= study.years.count
+    and @storage == study.storage_after(dam, draw, study.years.first_month(year))
+    and @opening.adds_up(study.trace(dam, draw)[..study.years.first_month(0)])
+}
+
+// Runs the record as far as its first water year.
+pub fn begin_run(study: Study, dam: Dam, draw: Volume) -> Progress {
+  claim result.is_at(study, dam, draw, 0)
+
+  var storage: Volume = dam.initial
+  opening = run_months(study, dam, draw, 0, study.years.first_month(0), edit storage)
+  Progress { storage, opening }
+}
+
+pub fn Progress.run_year(edit self, study: Study, dam: Dam, draw: Volume, year: Size) -> WaterYear {
+  proved require year < study.years.count and @is_at(study, dam, draw, year)
+  claim @is_at(study, dam, draw, year + 1) and result.is_of(study, dam, draw, year)
+
+  (first, end) = (study.years.first_month(year), study.years.first_month(year + 1))
+  var totals = run_months(study, dam, draw, first, end, edit @storage)
+  if year == study.years.count - 1 {
+    totals.months += @opening.months
+    totals.demand += @opening.demand
+    totals.supply += @opening.supply
+    totals.short_months += @opening.short_months
+  }
+
+  totals
+}
+
+// Runs the months from `first` up to `end`, and adds them up.
+fn run_months(
+  study: Study,
+  dam: Dam,
+  draw: Volume,
+  first: Size,
+  end: Size,
+  edit storage: Volume,
+) -> WaterYear {
+  require first <= end <= study.months.size, end - first <= 12
+  proved require storage == study.storage_after(dam, draw, first)
+  claim storage == study.storage_after(dam, draw, end)
+  claim result.first_month == first and result.adds_up(study.trace(dam, draw)[first..end])
+
+  var demand = 0, supply = 0, short_months = 0
+  for at in first..end {
+    month = study.run_month(dam, draw, study.months[at], storage)
+    storage = month.end
+    demand += month.demand
+    supply += month.supply
+    if month.is_short() { short_months += 1 }
+  }
+
+  WaterYear { first_month: first, months: end - first, demand, supply, short_months }
+}
+
+// Runs the whole record, and writes each water year's totals.
+pub fn replay_years(study: Study, dam: Dam, draw: Volume, edit years: [WaterYear]) {
+  require years.size == study.years.count
+  claim every at, year in years { year.is_of(study, dam, draw, at) }
+
+  var progress = begin_run(study, dam, draw)
+  for at in 0..years.size { years[at] = progress.run_year(study, dam, draw, at) }
+}
