@@ -3,7 +3,9 @@
 part proofs/runs
 
 import ./study { Dam, Study }
+import ./tally { Tally, is_worst_year, short_years_in }
 import ./units { Volume }
+import ./yearly { begin_run }
 
 // How many of the record's first `count` months are short.
 pub spec fn shortages_in(study: Study, dam: Dam, draw: Volume, count: Int) -> Int {
@@ -52,34 +54,28 @@ pub spec fn most_shortages(study: Study, dam: Dam, draw: Volume) -> Int {
   shortages(study, lowest_run(study, dam, draw), draw)
 }
 
-// The storage that a run ended with, and how many of its months were short.
-pub data Outcome { end: Volume, short_months: Size }
+// The storage that a run ended with, and its shortages.
+pub data Outcome { end: Volume, tally: Tally }
 
 spec fn Outcome.is_of(self, study: Study, dam: Dam, draw: Volume) -> Bool {
   @end == study.storage_after(dam, draw, study.months.size)
-    and @short_months == shortages(study, dam, draw)
+    and @tally.short_months == shortages(study, dam, draw)
+    and @tally.short_years == short_years_in(study, dam, draw, study.years.count)
+    and is_worst_year(@tally.worst_year, study, dam, draw, study.years.count)
 }
 
-// Runs the record once. Returns none as soon as more than `allowed` months are short.
+// Runs the record once. Returns none as soon as a year leaves more than `allowed` months short.
 pub fn try_run(study: Study, dam: Dam, draw: Volume, allowed: Size) -> Outcome? {
   claim (result is none) == (shortages(study, dam, draw) > allowed)
   claim if result is some(outcome) { outcome.is_of(study, dam, draw) }
 
-  var storage = dam.initial, count = 0
-  for at, month in study.months {
-    invariant storage == study.storage_after(dam, draw, at)
-    invariant count == shortages_in(study, dam, draw, at) and count <= allowed
-
-    balance = study.run_month(dam, draw, month, storage)
-    storage = balance.end
-    if balance.is_short() {
-      if count == allowed { return none }
-
-      count += 1
-    }
+  var progress = begin_run(study, dam, draw), tally = Tally {}
+  for year in 0..study.years.count {
+    tally.add(progress.run_year(study, dam, draw, year))
+    if tally.short_months > allowed { return none }
   }
 
-  Outcome { end: storage, short_months: count }
+  Outcome { end: progress.storage, tally }
 }
 
 // Runs the record once, however many months are short.

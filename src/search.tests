@@ -1,10 +1,12 @@
 import /tests/helpers { Site }
+import ./runs { find_lowest_run }
 import ./surface { AreaRow }
 
 // Returns the largest draw and its short months, for a reservoir that begins full.
 fn search(site: Site, capacity: Volume, allowed: Size) -> (Int, Int)? {
-  best = try largest_draw(site.study(), Dam { capacity, initial: capacity }, allowed)
-  (best.draw, best.short_months)
+  (study, dam) = (site.study(), Dam { capacity, initial: capacity })
+  best = try largest_draw(study, dam, allowed)
+  (best, run(study, find_lowest_run(study, dam, best), best).tally.short_months)
 }
 
 const dry_spell = Site { inflows: [90, 10, 0, 20, 90, 90] }

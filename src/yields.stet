@@ -6,9 +6,10 @@ import ./balance { blank_balance }
 import ./drought { Drought, worst_drought }
 import ./refusal { Refusal }
 import ./reliability { Reliability }
-import ./runs { Runs, find_lowest_run, lowest_run, run_after, shortages }
+import ./runs { Runs, find_lowest_run, lowest_run, run, run_after, shortages }
 import ./search { largest_draw }
 import ./study { Dam, Storage, Study }
+import ./tally { WorstYear, is_worst_year, short_years_in }
 import ./units { Volume, max_volume }
 
 // What one storage can promise at one reliability target.
@@ -19,6 +20,10 @@ pub data Yield {
   short_months: Int,
   // The critical drought: the one with the greatest shortfall if one cubic metre more is drawn.
   drought: Drought,
+  // How many water years are short in the yield's trace.
+  short_years: Int,
+  // The worst of them, or none if no year is short.
+  worst_year: WorstYear?,
 }
 
 // Whether every run of the record with this draw meets the target, each counted on its own.
@@ -36,12 +41,19 @@ pub spec fn meets(study: Study, dam: Dam, draw: Volume, target: Reliability) -> 
 pub spec fn is_yield(entry: Yield, study: Study, dam: Dam, target: Reliability) -> Bool {
   0 <= entry.draw < max_volume
     and meets(study, dam, entry.draw, target)
-    and entry.short_months == shortages(study, lowest_run(study, dam, entry.draw), entry.draw)
+    and entry.describes(study, lowest_run(study, dam, entry.draw), entry.draw)
     and (every larger in entry.draw + 1..=max_volume { not meets(study, dam, larger, target) })
     and entry.drought.is_worst_in(
       study.trace(lowest_run(study, dam, entry.draw + 1), entry.draw + 1),
       dam.capacity,
     )
+}
+
+// Whether the entry has this run's short months, short years and worst year.
+spec fn Yield.describes(self, study: Study, dam: Dam, draw: Volume) -> Bool {
+  @short_months == shortages(study, dam, draw)
+    and @short_years == short_years_in(study, dam, draw, study.years.count)
+    and is_worst_year(@worst_year, study, dam, draw, study.years.count)
 }
 
 // Whether an entry with no short month draws no more than the river brings, if the record repeats.
@@ -66,14 +78,21 @@ pub fn find_yield(study: Study, dam: Dam, target: Reliability) -> Yield? {
   }
 
   best = try largest_draw(study, dam, target.allowed_shortages(study.months.size))
-  prove if not study.is_run_once and best.short_months == 0 {
-    best.draw * (study.months.size / 12) <= study.months.sum(month => month.inflow)
+  tally = run(study, find_lowest_run(study, dam, best), best).tally
+  prove if not study.is_run_once and tally.short_months == 0 {
+    best * (study.months.size / 12) <= study.months.sum(month => month.inflow)
   } by {
-    river_covers_the_draw(study, dam, best.draw)
+    river_covers_the_draw(study, dam, best)
   }
 
-  drought = critical_drought(study, find_lowest_run(study, dam, best.draw + 1), best.draw + 1)
-  Yield { draw: best.draw, short_months: best.short_months, drought }
+  drought = critical_drought(study, find_lowest_run(study, dam, best + 1), best + 1)
+  Yield {
+    draw: best,
+    short_months: tally.short_months,
+    drought,
+    short_years: tally.short_years,
+    worst_year: tally.worst_year,
+  }
 }
 
 // The yield itself may have no short month to point to, so this looks at a draw that's too much.

@@ -65,6 +65,8 @@ pub const blank_yield = Yield {
   draw: -1,
   short_months: -1,
   drought: Drought { first_month: -1, dry_month: -1, last_month: -1, has_refilled: false },
+  short_years: -1,
+  worst_year: none,
 }
 
 pub const blank_year = WaterYear {

@@ -5,7 +5,9 @@ import /src/drought { Drought }
 import /src/reliability { Reliability }
 import /src/study { Storage }
 import /src/surface { AreaRow }
+import /src/tally { WorstYear }
 import /src/yearly { WaterYear }
+import /src/yields { Yield }
 import ./helpers { Site }
 
 import random
@@ -117,6 +119,18 @@ fn plain_years(site: Site, trace: [Balance]) -> List<WaterYear> {
   })
 }
 
+fn shortfall(year: WaterYear) -> Int { year.demand - year.supply }
+
+// Compares an entry with the years of its yield's trace.
+fn expect_plain_years(found: Yield, years: [WaterYear]) {
+  short = years.filter(year => year.short_months > 0)
+  expect found.short_years == short.size
+
+  worst = short.first_where(year => short.all(other => shortfall(other) <= shortfall(year)))
+  expect found.worst_year
+    == worst.map(year => WorstYear { first_month: year.first_month, shortfall: shortfall(year) })
+}
+
 // Grows a drought outward from each short month, and keeps the first of the worst.
 fn plain_drought(trace: [Balance], capacity: Int) -> Drought? {
   var worst: Drought? = none, most = 0
@@ -127,10 +141,10 @@ fn plain_drought(trace: [Balance], capacity: Int) -> Drought? {
     while first_month > 0 and trace[first_month].start < capacity { first_month -= 1 }
     while last_month < trace.size - 1 and trace[last_month].end < capacity { last_month += 1 }
 
-    shortfall = trace[first_month..=last_month].sum(each => each.demand - each.supply)
-    if shortfall > most {
+    unmet = trace[first_month..=last_month].sum(each => each.demand - each.supply)
+    if unmet > most {
       has_refilled = trace[last_month].end == capacity
-      (worst, most) = (Drought { first_month, dry_month, last_month, has_refilled }, shortfall)
+      (worst, most) = (Drought { first_month, dry_month, last_month, has_refilled }, unmet)
     }
   }
 
@@ -227,6 +241,7 @@ test "a yield and its drought match those found by trying every draw" (seed: Int
   found = site.yields([storage], [target])[0]
   expect found.draw == draw
   expect found.short_months == short_months(site.trace(storage, draw))
+  expect_plain_years(found, plain_years(site, lowest(plain_runs(site, losses, storage, draw))))
   expect plain_drought(lowest(plain_runs(site, losses, storage, draw + 1)), storage.capacity)
     == found.drought
 }
@@ -238,6 +253,7 @@ fn expect_plain_table(site: Site, storages: [Storage], targets: [Reliability]) {
     at_yield = large_runs(site, storage, found.draw)
     expect site.trace(storage, found.draw) == lowest(at_yield)
     expect is_met(target, at_yield) and found.short_months == short_months(lowest(at_yield))
+    expect_plain_years(found, plain_years(site, lowest(at_yield)))
 
     above_yield = large_runs(site, storage, found.draw + 1)
     expect not is_met(target, above_yield)

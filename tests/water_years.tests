@@ -1,8 +1,11 @@
 // Water years, with answers that were worked out by hand.
 
 import /reservoir
+import /src/reliability { Reliability }
 import /src/study { Storage }
+import /src/tally { WorstYear }
 import /src/units { max_volume }
+import /src/yields { Yield }
 import ./helpers { Site, blank_year, full }
 
 // The 24 months from January 2001.
@@ -78,4 +81,37 @@ test "an array of years of the wrong size is refused, and left alone" {
   var years = List.filled(each(0, right_size - 1, right_size + 1, 24), blank_year)
   expect reservoir.fill_water_years(site.study(), full(0), 1080, edit years) fails :wrong_size
   expect years.all(year => year == blank_year)
+}
+
+// The yield of a river with no storage.
+fn river_yield(site: Site, target: Reliability) -> Yield { site.yields([full(0)], [target])[0] }
+
+fn months(met: Int, out_of: Int) -> Reliability { Reliability { met, out_of } }
+
+fn lacks(first_month: Int, shortfall: Int) -> WorstYear { WorstYear { first_month, shortfall } }
+
+test "an entry gives its short years, and the worst of them" {
+  entry = river_yield(once(from_october), months(21, 24))
+  expect (entry.draw, entry.short_years) == (1200, 3)
+  expect entry.worst_year == lacks(january_2001, 60)
+}
+
+test "a year that's short at both ends of the record counts once" {
+  entry = river_yield(from_october, months(22, 24))
+  expect (entry.draw, entry.short_months, entry.short_years) == (1080, 2, 1)
+  expect entry.worst_year == lacks(october_2002, 70)
+}
+
+test "if no year is short, there's no worst year" {
+  entry = river_yield(from_october, months(1, 1))
+  expect (entry.draw, entry.short_years) == (480, 0)
+  expect entry.worst_year is none
+}
+
+test "of years that tie, the earliest listed is the worst" {
+  // Each February lacks 60. If the record repeats, the first of them is in the last year.
+  year = [100, 40] + List.filled(10, 100)
+  site = Site { ..from_october, inflows: year + year }
+  expect river_yield(site, months(22, 24)).worst_year == lacks(october_2001, 60)
+  expect river_yield(once(site), months(22, 24)).worst_year == lacks(january_2001, 60)
 }

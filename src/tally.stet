@@ -1,0 +1,68 @@
+// Counts a run's shortages by month and by water year, and finds its worst year.
+
+import ./study { Dam, Study }
+import ./units { Volume }
+import ./yearly { WaterYear, months_of }
+
+// The water year with the greatest shortfall, or the earliest listed of those that tie.
+pub data WorstYear {
+  // An index into the record.
+  first_month: Int,
+  // Its demand less its supply, in cubic metres.
+  shortfall: Int,
+}
+
+pub data Tally { short_months: Int = 0, short_years: Int = 0, worst_year: WorstYear? = none }
+
+// The demand that goes unmet in one water year of a run.
+pub spec fn year_shortfall(study: Study, dam: Dam, draw: Volume, year: Int) -> Int {
+  if not 0 <= year < study.years.count { return 0 }
+  months_of(study, dam, draw, year).sum(month => month.demand - month.supply)
+}
+
+// How many months are short in one water year of a run.
+pub spec fn year_shortages(study: Study, dam: Dam, draw: Volume, year: Int) -> Int {
+  if not 0 <= year < study.years.count { return 0 }
+  months_of(study, dam, draw, year).count(month => month.supply < month.demand)
+}
+
+// How many of a run's first `count` water years have a short month.
+pub spec fn short_years_in(study: Study, dam: Dam, draw: Volume, count: Int) -> Int {
+  range_list(0, count).count(year => year_shortages(study, dam, draw, year) > 0)
+}
+
+// Whether this is the worst of a run's first `count` water years, or is none if none lacks
+// anything.
+pub spec fn is_worst_year(
+  worst_year: WorstYear?,
+  study: Study,
+  dam: Dam,
+  draw: Volume,
+  count: Int,
+) -> Bool {
+  require count <= study.years.count
+
+  if worst_year is some(worst) {
+    worst.shortfall > 0
+      and (every year in 0..count { year_shortfall(study, dam, draw, year) <= worst.shortfall })
+      and range_list(0, count)
+          .find_where(year => year_shortfall(study, dam, draw, year) == worst.shortfall)
+        is some(first)
+      and worst.first_month == study.years.first_month(first)
+  } else {
+    every year in 0..count { year_shortfall(study, dam, draw, year) == 0 }
+  }
+}
+
+pub fn Tally.worst_shortfall(self) -> Int { @worst_year?.shortfall else 0 }
+
+// Takes in the next year that's listed.
+pub fn Tally.add(edit self, year: WaterYear) {
+  @short_months += year.short_months
+  if year.short_months > 0 { @short_years += 1 }
+
+  shortfall = year.demand - year.supply
+  if shortfall > @worst_shortfall() {
+    @worst_year = WorstYear { first_month: year.first_month, shortfall }
+  }
+}
