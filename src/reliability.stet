@@ -1,21 +1,42 @@
-// Turns a reliability target into the number of months that may be short.
+// Turns a reliability target into the shortages that a run may have.
 
-// The demand has to be met in full in at least `met` out of every `out_of` months, over the whole
-// record. So 98 out of 100 is 98%, and 1 out of 1 allows no shortage.
-pub data Reliability { met: Int, out_of: Int }
+import ./tally { Tally }
+import ./years { Years }
+
+// The demand has to be met in full in at least `met` out of every `out_of` months or water years,
+// over the whole record. So 98 out of 100 is 98%, and 1 out of 1 allows no shortage.
+pub data Reliability {
+  met: Int,
+  out_of: Int,
+  // Whether it counts water years, and not months. A part-year can use up the allowance of short
+  // years, but only whole years add to it.
+  counts_years: Bool = false,
+}
 
 pub fn Reliability.is_valid(self) -> Bool { 0 < @met <= @out_of }
 
-pub spec fn Reliability.is_met(self, short_months: Int, months: Int) -> Bool {
-  (months - short_months) * @out_of >= months * @met
+pub spec fn Reliability.is_met(self, short: Int, periods: Int) -> Bool {
+  (periods - short) * @out_of >= periods * @met
 }
 
-// Returns the most months that may be short, in a record of this many.
-pub fn Reliability.allowed_shortages(self, months: Size) -> Size {
+// Returns the most months or years that may be short, in a record of this many.
+pub fn Reliability.allowed_shortages(self, periods: Size) -> Size {
   require @is_valid()
-  claim every short_months in 0..=months {
-    @is_met(short_months, months) == (short_months <= result)
-  }
+  claim every short: Size { @is_met(short, periods) == (short <= result) }
 
-  months.mul_div(@out_of - @met, @out_of, :floor) else never
+  periods.mul_div(@out_of - @met, @out_of, :floor) else never
+}
+
+// What a target allows in each run of one record.
+pub data Allowance { shortages: Size, counts_years: Bool = false }
+
+pub fn Reliability.allowance(self, years: Years) -> Allowance {
+  require @is_valid()
+
+  periods = if @counts_years { years.whole_count } else { years.months }
+  Allowance { shortages: @allowed_shortages(periods), counts_years: @counts_years }
+}
+
+pub fn Allowance.admits(self, tally: Tally) -> Bool {
+  (if @counts_years { tally.short_years } else { tally.short_months }) <= @shortages
 }

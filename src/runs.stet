@@ -2,6 +2,7 @@
 
 part proofs/runs
 
+import ./reliability { Allowance }
 import ./study { Dam, Study }
 import ./tally { Tally, is_worst_year, short_years_in }
 import ./units { Volume }
@@ -49,9 +50,18 @@ pub spec fn lowest_run(study: Study, dam: Dam, draw: Volume) -> Dam {
   if next.initial < dam.initial { lowest_run(study, next, draw) } else { dam }
 }
 
-// How many months of the lowest run are short. No other run has more.
-pub spec fn most_shortages(study: Study, dam: Dam, draw: Volume) -> Int {
-  shortages(study, lowest_run(study, dam, draw), draw)
+// Whether one run's shortages are within the allowance.
+pub spec fn is_within(study: Study, dam: Dam, draw: Volume, allowed: Allowance) -> Bool {
+  if allowed.counts_years {
+    short_years_in(study, dam, draw, study.years.count) <= allowed.shortages
+  } else {
+    shortages(study, dam, draw) <= allowed.shortages
+  }
+}
+
+// Whether the lowest run is within the allowance. No other run is worse.
+pub spec fn sustains(study: Study, dam: Dam, draw: Volume, allowed: Allowance) -> Bool {
+  is_within(study, lowest_run(study, dam, draw), draw, allowed)
 }
 
 // The storage that a run ended with, and its shortages.
@@ -64,15 +74,21 @@ spec fn Outcome.is_of(self, study: Study, dam: Dam, draw: Volume) -> Bool {
     and is_worst_year(@tally.worst_year, study, dam, draw, study.years.count)
 }
 
-// Runs the record once. Returns none as soon as a year leaves more than `allowed` months short.
-pub fn try_run(study: Study, dam: Dam, draw: Volume, allowed: Size) -> Outcome? {
-  claim (result is none) == (shortages(study, dam, draw) > allowed)
+// Runs the record once. Returns none as soon as a year takes it beyond the allowance.
+pub fn try_run(study: Study, dam: Dam, draw: Volume, allowed: Allowance) -> Outcome? {
+  claim (result is not none) == is_within(study, dam, draw, allowed)
   claim if result is some(outcome) { outcome.is_of(study, dam, draw) }
 
   var progress = begin_run(study, dam, draw), tally = Tally {}
+
+  // The opening is only counted with the last year, but it may be too short by itself.
+  var opening = Tally {}
+  opening.add(progress.opening)
+  if not allowed.admits(opening) { return none }
+
   for year in 0..study.years.count {
     tally.add(progress.run_year(study, dam, draw, year))
-    if tally.short_months > allowed { return none }
+    if not allowed.admits(tally) { return none }
   }
 
   Outcome { end: progress.storage, tally }
@@ -82,7 +98,7 @@ pub fn try_run(study: Study, dam: Dam, draw: Volume, allowed: Size) -> Outcome? 
 pub fn run(study: Study, dam: Dam, draw: Volume) -> Outcome {
   claim result.is_of(study, dam, draw)
 
-  try_run(study, dam, draw, study.months.size) else never
+  try_run(study, dam, draw, Allowance { shortages: study.months.size }) else never
 }
 
 // Finds the lowest run without going through the runs before it, of which there may be trillions.

@@ -2,24 +2,24 @@
 
 part proofs/search
 
-import ./runs { lowest_run, most_shortages, run, shortages, try_run }
+import ./reliability { Allowance }
+import ./runs { lowest_run, run, sustains, try_run }
 import ./study { Dam, Study }
 import ./units { Volume, max_volume }
 
 // The starting storages that a search still has to try.
 data Starts { low: Volume, high: Volume } where low <= high
 
-// Returns false if some run has more than `allowed` short months. Otherwise it shows that none has,
-// by finding a start whose run has that few and doesn't fall, since no run ever begins below such a
-// start.
+// Returns false if some run is beyond the allowance. Otherwise it shows that none is, by finding a
+// start whose run is within it and doesn't fall, since no run ever begins below such a start.
 //
 // What's learned about where such a start can be holds for every draw. So `starts` is bisected once
 // in a whole search, and not once for each draw.
-fn try_draw(study: Study, dam: Dam, draw: Volume, allowed: Size, edit starts: Starts) -> Bool {
+fn try_draw(study: Study, dam: Dam, draw: Volume, allowed: Allowance, edit starts: Starts) -> Bool {
   proved require starts.are_enough(study, dam, allowed)
   proved require not study.is_run_once or starts.high == dam.initial
   claim starts.are_enough(study, dam, allowed)
-  claim result == (most_shortages(study, dam, draw) <= allowed)
+  claim result == sustains(study, dam, draw, allowed)
   claim if study.is_run_once { starts == old starts }
 
   proof one_run_tells(study, dam, draw, allowed, starts.high)
@@ -41,7 +41,7 @@ fn try_draw(study: Study, dam: Dam, draw: Volume, allowed: Size, edit starts: St
     proof one_run_tells(study, dam, draw, allowed, start)
     proof run_points_to_lowest(study, dam, draw, start)
     outcome = run(study, dam.starting_at(start), draw)
-    (falls, is_met) = (outcome.end < start, outcome.tally.short_months <= allowed)
+    (falls, is_met) = (outcome.end < start, allowed.admits(outcome.tally))
 
     // A start that's only too low, or only too high, leaves the draw open but halves the starts.
     match (falls, is_met) {
@@ -58,16 +58,15 @@ fn try_draw(study: Study, dam: Dam, draw: Volume, allowed: Size, edit starts: St
   last.end >= starts.low
 }
 
-// Returns the largest draw with at most `allowed` short months in any run. Returns none if even
-// max_volume has that few, since the answer would then be the library's limit and not the
-// reservoir's.
-pub fn largest_draw(study: Study, dam: Dam, allowed: Size) -> Volume? {
+// Returns the largest draw that keeps every run within the allowance. Returns none if even
+// max_volume does, since the answer would then be the library's limit and not the reservoir's.
+pub fn largest_draw(study: Study, dam: Dam, allowed: Allowance) -> Volume? {
   claim terminates
-  claim (result is none) == (most_shortages(study, dam, max_volume) <= allowed)
+  claim (result is none) == sustains(study, dam, max_volume, allowed)
   claim if result is some(best) {
     best < max_volume
-      and most_shortages(study, dam, best) <= allowed
-      and every larger in best + 1..=max_volume { most_shortages(study, dam, larger) > allowed }
+      and sustains(study, dam, best, allowed)
+      and every larger in best + 1..=max_volume { not sustains(study, dam, larger, allowed) }
   }
 
   proof initial_is_high_enough(study, dam, allowed)
@@ -75,21 +74,21 @@ pub fn largest_draw(study: Study, dam: Dam, allowed: Size) -> Volume? {
   if try_draw(study, dam, max_volume, allowed, edit starts) { return none }
 
   // Starting from the limit costs little, since a draw that's far too large fails early.
-  proof no_draw_has_no_shortage(study, lowest_run(study, dam, 0), study.months.size)
+  proof no_draw_is_within(study, lowest_run(study, dam, 0), allowed)
   var best: Volume = 0, too_much: Volume = max_volume
   while too_much - best > 1 {
     decreases too_much - best
-    invariant best < too_much and most_shortages(study, dam, too_much) > allowed
+    invariant best < too_much and not sustains(study, dam, too_much, allowed)
 
     // The yield is at least `best`, and less than `too_much`.
-    invariant most_shortages(study, dam, best) <= allowed
+    invariant sustains(study, dam, best, allowed)
 
     draw = (best + too_much) / 2
     if try_draw(study, dam, draw, allowed, edit starts) { best = draw } else { too_much = draw }
   }
 
-  prove every larger in too_much..=max_volume { most_shortages(study, dam, larger) > allowed } by {
-    drawing_more_never_helps(study, dam, too_much, larger)
+  prove every larger in too_much..=max_volume { not sustains(study, dam, larger, allowed) } by {
+    drawing_more_never_helps(study, dam, too_much, larger, allowed)
   }
 
   best

@@ -26,13 +26,19 @@ pub data Yield {
   worst_year: WorstYear?,
 }
 
+// Whether one run has few enough short months, or years, for the target.
+spec fn keeps_count(study: Study, dam: Dam, draw: Volume, target: Reliability) -> Bool {
+  if target.counts_years {
+    target.is_met(short_years_in(study, dam, draw, study.years.count), study.years.whole_count)
+  } else {
+    target.is_met(shortages(study, dam, draw), study.months.size)
+  }
+}
+
 // Whether every run of the record with this draw meets the target, each counted on its own.
 pub spec fn meets(study: Study, dam: Dam, draw: Volume, target: Reliability) -> Bool {
   every runs: Runs {
-    target.is_met(
-      shortages(study, run_after(study, dam, draw, runs.count), draw),
-      study.months.size,
-    )
+    keeps_count(study, run_after(study, dam, draw, runs.count), draw, target)
   }
 }
 
@@ -70,14 +76,14 @@ pub fn find_yield(study: Study, dam: Dam, target: Reliability) -> Yield? {
   claim if result is some(entry) { is_yield(entry, study, dam, target) }
   claim if result is some(entry) { is_within_inflow(entry, study) }
 
-  spec allowed = target.allowed_shortages(study.months.size)
+  allowed = target.allowance(study.years)
   prove every draw in 0..=max_volume {
-    meets(study, dam, draw, target) == (most_shortages(study, dam, draw) <= allowed)
+    meets(study, dam, draw, target) == sustains(study, dam, draw, allowed)
   } by {
     lowest_run_decides(study, dam, draw, target)
   }
 
-  best = try largest_draw(study, dam, target.allowed_shortages(study.months.size))
+  best = try largest_draw(study, dam, allowed)
   tally = run(study, find_lowest_run(study, dam, best), best).tally
   prove if not study.is_run_once and tally.short_months == 0 {
     best * (study.months.size / 12) <= study.months.sum(month => month.inflow)

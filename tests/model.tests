@@ -196,8 +196,18 @@ fn lowest(runs: [List<Balance>]) -> List<Balance> {
   runs.min_by(trace => trace[0].start) else panic("there's at least one")
 }
 
-fn is_met(target: Reliability, runs: [List<Balance>]) -> Bool {
-  runs.all(trace => (trace.size - short_months(trace)) * target.out_of >= target.met * trace.size)
+fn keeps_count(target: Reliability, site: Site, trace: [Balance]) -> Bool {
+  if not target.counts_years {
+    return (trace.size - short_months(trace)) * target.out_of >= target.met * trace.size
+  }
+
+  years = plain_years(site, trace)
+  allowed = years.count(year => year.months == 12) * (target.out_of - target.met) / target.out_of
+  years.count(year => year.short_months > 0) <= allowed
+}
+
+fn is_met(target: Reliability, site: Site, runs: [List<Balance>]) -> Bool {
+  runs.all(trace => keeps_count(target, site, trace))
 }
 
 test "a trace matches the plain version" (seed: Int) {
@@ -225,13 +235,24 @@ test "a yield and its drought match those found by trying every draw" (seed: Int
   var rng = random.new(seed)
   site = of_each_kind(random_site(edit rng, small))
   storage = random_storage(edit rng, small)
-  target = Reliability { met: 10 - rng.below(6), out_of: 10 }
+  expect_plain_search(site, storage, Reliability { met: 10 - rng.below(6), out_of: 10 })
+}
+
+test "a yield by the year matches the one found by trying every draw" (seed: Int) {
+  var rng = random.new(seed)
+  inflows = List.filled_by(1 + rng.below(60), _ => rng.below(small))
+  site = of_each_kind(Site { ..random_site(edit rng, small), inflows })
+  target = Reliability { met: 1 + rng.below(10), out_of: 10, counts_years: true }
+  expect_plain_search(site, random_storage(edit rng, small), target)
+}
+
+fn expect_plain_search(site: Site, storage: Storage, target: Reliability) {
   losses = plain_losses(site)
 
   // From this draw on, each month with a share asks for more water than there can be.
   hopeless = 2 * small * site.shares.sum()
   var draw = hopeless
-  while not is_met(target, plain_runs(site, losses, storage, draw)) { draw -= 1 }
+  while not is_met(target, site, plain_runs(site, losses, storage, draw)) { draw -= 1 }
 
   if draw == hopeless {
     expect site.yields([storage], [target]) fails :unbounded_yield(0)
@@ -252,11 +273,11 @@ fn expect_plain_table(site: Site, storages: [Storage], targets: [Reliability]) {
     (storage, target) = (storages[at / targets.size], targets[at % targets.size])
     at_yield = large_runs(site, storage, found.draw)
     expect site.trace(storage, found.draw) == lowest(at_yield)
-    expect is_met(target, at_yield) and found.short_months == short_months(lowest(at_yield))
+    expect is_met(target, site, at_yield) and found.short_months == short_months(lowest(at_yield))
     expect_plain_years(found, plain_years(site, lowest(at_yield)))
 
     above_yield = large_runs(site, storage, found.draw + 1)
-    expect not is_met(target, above_yield)
+    expect not is_met(target, site, above_yield)
     expect plain_drought(lowest(above_yield), storage.capacity) == found.drought
   }
 }
@@ -271,7 +292,8 @@ test "a real dam's traces, yields and droughts match the plain version" (seed: I
   // At least ten months have a demand, so these targets all have a largest draw.
   targets =
     [120, 119 - rng.below(4), 115 - rng.below(5)].map(met => Reliability { met, out_of: 120 })
-  expect_plain_table(site, storages, targets)
+  yearly = Reliability { met: 1 + rng.below(10), out_of: 10, counts_years: true }
+  expect_plain_table(site, storages, targets + [yearly])
 }
 
 test "a storage that takes many runs to settle matches the plain version" (seed: Int) {
@@ -287,4 +309,14 @@ test "a storage that takes many runs to settle matches the plain version" (seed:
   short_allowed = rng.below(site.shares.count(share => share > 0))
   targets = [12, 12 - short_allowed].map(met => Reliability { met, out_of: 12 })
   expect_plain_table(site, [random_storage(edit rng, largest)], targets)
+}
+
+test "a yield by the year matches the plain version, where storage is slow to settle" (seed: Int) {
+  var rng = random.new(seed)
+  largest = 2000
+  areas = [AreaRow { volume: 0, area: 0 }, AreaRow { volume: largest, area: rng.below(3) * 50 }]
+  inflows = List.filled_by(48, _ => rng.below(40))
+  site = repeating(Site { ..random_site(edit rng, largest), inflows, areas })
+  target = Reliability { met: 1 + rng.below(4), out_of: 4, counts_years: true }
+  expect_plain_table(site, [random_storage(edit rng, largest)], [target])
 }

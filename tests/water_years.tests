@@ -78,15 +78,17 @@ test "a replay by year refuses what a trace refuses" {
 
 test "an array of years of the wrong size is refused, and left alone" {
   (site, right_size) = each((from_october, 2), (once(from_october), 3))
-  var years = List.filled(each(0, right_size - 1, right_size + 1, 24), blank_year)
-  expect reservoir.fill_water_years(site.study(), full(0), 1080, edit years) fails :wrong_size
-  expect years.all(year => year == blank_year)
+  var array = List.filled(each(0, right_size - 1, right_size + 1, 24), blank_year)
+  expect reservoir.fill_water_years(site.study(), full(0), 1080, edit array) fails :wrong_size
+  expect array.all(year => year == blank_year)
 }
 
 // The yield of a river with no storage.
 fn river_yield(site: Site, target: Reliability) -> Yield { site.yields([full(0)], [target])[0] }
 
 fn months(met: Int, out_of: Int) -> Reliability { Reliability { met, out_of } }
+
+fn years(met: Int, out_of: Int) -> Reliability { Reliability { met, out_of, counts_years: true } }
 
 fn lacks(first_month: Int, shortfall: Int) -> WorstYear { WorstYear { first_month, shortfall } }
 
@@ -114,4 +116,34 @@ test "of years that tie, the earliest listed is the worst" {
   site = Site { ..from_october, inflows: year + year }
   expect river_yield(site, months(22, 24)).worst_year == lacks(october_2001, 60)
   expect river_yield(once(site), months(22, 24)).worst_year == lacks(january_2001, 60)
+}
+
+test "a target may count years" {
+  entry = river_yield(from_january, years(1, 2))
+  expect entry.draw == 840
+  expect entry.worst_year == lacks(january_2001, 30)
+}
+
+test "where the years begin decides which shortages share one" {
+  entry = river_yield(from_october, years(1, 2))
+  expect (entry.draw, entry.short_months, entry.short_years) == (1080, 2, 1)
+  expect entry.worst_year == lacks(october_2002, 70)
+}
+
+test "a part-year never adds to the allowance, but can use it up" {
+  expect river_yield(once(from_october), years(1, 2)).draw == 480
+
+  // Two whole years allow one to be short, and February takes that for the first part-year.
+  longer = Site { ..from_october, inflows: from_october.inflows + List.filled(12, 100) }
+  expect river_yield(once(longer), years(1, 2)).draw == 840
+}
+
+test "a record with no whole year allows no short year" {
+  site = Site { inflows: [100, 40, 100], water_year_start: each(1, 2, 10) }
+  expect river_yield(site, years(1, Int.max_value())).draw == 480
+}
+
+test "a table may mix targets that count months and years" {
+  table = from_october.yields([full(0)], [months(23, 24), years(1, 2), months(21, 24), years(2, 2)])
+  expect table.map(entry => entry.draw) == [840, 1080, 1200, 480]
 }

@@ -32,6 +32,21 @@ pub proof fn more_water_never_hurts(
   }
 }
 
+// So it's within any allowance that the other run is.
+pub proof fn more_water_stays_within(
+  study: Study,
+  lower: Dam,
+  higher: Dam,
+  more: Volume,
+  less: Volume,
+  allowed: Allowance,
+) {
+  require lower.capacity == higher.capacity, lower.initial <= higher.initial, less <= more
+  claim if is_within(study, lower, more, allowed) { is_within(study, higher, less, allowed) }
+
+  more_water_never_hurts(study, lower, higher, more, less, study.months.size)
+}
+
 // Two runs with the same draw never move apart.
 proof fn head_start_never_grows(study: Study, lower: Dam, higher: Dam, draw: Volume, count: Int) {
   require lower.capacity == higher.capacity, lower.initial <= higher.initial
@@ -149,21 +164,33 @@ proof fn no_run_is_lower(study: Study, dam: Dam, draw: Volume, count: Int) {
   }
 }
 
-// A larger draw's lowest run begins no higher, and has no fewer short months. That's what lets a
-// binary search find the largest draw.
-pub proof fn drawing_more_never_helps(study: Study, dam: Dam, less: Volume, more: Volume) {
+// A larger draw's lowest run begins no higher, and is no less short. That's what lets a binary
+// search find the largest draw.
+pub proof fn drawing_more_never_helps(
+  study: Study,
+  dam: Dam,
+  less: Volume,
+  more: Volume,
+  allowed: Allowance,
+) {
   require less <= more
   claim lowest_run(study, dam, more).initial <= lowest_run(study, dam, less).initial
-  claim most_shortages(study, dam, less) <= most_shortages(study, dam, more)
+  claim if sustains(study, dam, more, allowed) { sustains(study, dam, less, allowed) }
 
   spec lower = lowest_run(study, dam, more)
   lowest_run_holds(study, dam, more)
   more_water_never_hurts(study, lower, lower, more, less, study.months.size)
   lowest_is_above(study, dam, less, lower.initial)
-  more_water_never_hurts(study, lower, lowest_run(study, dam, less), more, less, study.months.size)
+  more_water_stays_within(study, lower, lowest_run(study, dam, less), more, less, allowed)
 }
 
-pub proof fn no_draw_has_no_shortage(study: Study, dam: Dam, count: Int) {
+pub proof fn no_draw_is_within(study: Study, dam: Dam, allowed: Allowance) {
+  claim is_within(study, dam, 0, allowed)
+
+  no_draw_has_no_shortage(study, dam, study.months.size)
+}
+
+proof fn no_draw_has_no_shortage(study: Study, dam: Dam, count: Int) {
   require 0 <= count <= study.months.size
   claim shortages_in(study, dam, 0, count) == 0
 

@@ -1,88 +1,96 @@
 part of search
 
 import ../runs {
-  drawing_more_never_helps, more_water_never_hurts, next_run, no_draw_has_no_shortage,
+  drawing_more_never_helps, is_within, more_water_stays_within, next_run, no_draw_is_within,
   run_points_to_lowest,
 }
 
-spec fn Starts.are_enough(self, study: Study, dam: Dam, allowed: Size) -> Bool {
+spec fn Starts.are_enough(self, study: Study, dam: Dam, allowed: Allowance) -> Bool {
   is_low_enough(@low, study, dam, allowed) and is_high_enough(@high, study, dam, allowed)
 }
 
 // Whether no draw that can be sustained has a run that begins below `start`.
-spec fn is_low_enough(start: Volume, study: Study, dam: Dam, allowed: Size) -> Bool {
+spec fn is_low_enough(start: Volume, study: Study, dam: Dam, allowed: Allowance) -> Bool {
   every draw in 0..=max_volume {
-    if most_shortages(study, dam, draw) <= allowed { start <= lowest_run(study, dam, draw).initial }
+    if sustains(study, dam, draw, allowed) { start <= lowest_run(study, dam, draw).initial }
   }
 }
 
-// Whether every draw that can be sustained has few enough short months in a run from `start`.
-spec fn is_high_enough(start: Volume, study: Study, dam: Dam, allowed: Size) -> Bool {
+// Whether every draw that can be sustained is within the allowance in a run from `start`.
+spec fn is_high_enough(start: Volume, study: Study, dam: Dam, allowed: Allowance) -> Bool {
   start <= dam.initial and every draw in 0..=max_volume {
-    if most_shortages(study, dam, draw) <= allowed {
-      shortages(study, dam.starting_at(start), draw) <= allowed
+    if sustains(study, dam, draw, allowed) {
+      is_within(study, dam.starting_at(start), draw, allowed)
     }
   }
 }
 
 // What one run shows about its draw, and about where the search still has to look.
-proof fn one_run_tells(study: Study, dam: Dam, draw: Volume, allowed: Size, start: Volume) {
+proof fn one_run_tells(study: Study, dam: Dam, draw: Volume, allowed: Allowance, start: Volume) {
   require start <= dam.initial
 
   spec tried = dam.starting_at(start)
   spec falls = next_run(study, tried, draw).initial < start
-  spec is_met = shortages(study, tried, draw) <= allowed
-  claim if is_met and not falls { most_shortages(study, dam, draw) <= allowed }
-  claim if falls and not is_met { most_shortages(study, dam, draw) > allowed }
+  spec is_met = is_within(study, tried, draw, allowed)
+  claim if is_met and not falls { sustains(study, dam, draw, allowed) }
+  claim if falls and not is_met { not sustains(study, dam, draw, allowed) }
   claim if not falls and not is_met { is_low_enough(start, study, dam, allowed) }
   claim if falls and is_met { is_high_enough(start, study, dam, allowed) }
 
   spec lowest = lowest_run(study, dam, draw)
   run_points_to_lowest(study, dam, draw, start)
-  compare_runs(study, lowest, tried, draw, draw)
+  compare_runs(study, lowest, tried, draw, draw, allowed)
   prove every other in 0..=max_volume {
-    if most_shortages(study, dam, other) <= allowed {
+    if sustains(study, dam, other, allowed) {
       (if not falls and not is_met { start <= lowest_run(study, dam, other).initial })
-        and (if falls and is_met { shortages(study, tried, other) <= allowed })
+        and (if falls and is_met { is_within(study, tried, other, allowed) })
     }
   } by {
     if other <= draw {
-      drawing_more_never_helps(study, dam, other, draw)
-      compare_runs(study, tried, tried, draw, other)
+      drawing_more_never_helps(study, dam, other, draw, allowed)
+      compare_runs(study, tried, tried, draw, other, allowed)
     } else {
-      drawing_more_never_helps(study, dam, draw, other)
-      compare_runs(study, lowest_run(study, dam, other), tried, other, draw)
-      compare_runs(study, lowest_run(study, dam, other), tried, other, other)
+      drawing_more_never_helps(study, dam, draw, other, allowed)
+      compare_runs(study, lowest_run(study, dam, other), tried, other, draw, allowed)
+      compare_runs(study, lowest_run(study, dam, other), tried, other, other, allowed)
     }
   }
 }
 
-// Of two runs, one that begins no higher and draws no less has no fewer short months.
-proof fn compare_runs(study: Study, a: Dam, b: Dam, a_draw: Volume, b_draw: Volume) {
+// Of two runs, one that begins no lower and draws no more is within any allowance that the other
+// is.
+proof fn compare_runs(
+  study: Study,
+  a: Dam,
+  b: Dam,
+  a_draw: Volume,
+  b_draw: Volume,
+  allowed: Allowance,
+) {
   require a.capacity == b.capacity
-  claim if a.initial <= b.initial and a_draw >= b_draw {
-    shortages(study, a, a_draw) >= shortages(study, b, b_draw)
+  claim if a.initial <= b.initial and a_draw >= b_draw and is_within(study, a, a_draw, allowed) {
+    is_within(study, b, b_draw, allowed)
   }
 
-  claim if a.initial >= b.initial and a_draw <= b_draw {
-    shortages(study, a, a_draw) <= shortages(study, b, b_draw)
+  claim if a.initial >= b.initial and a_draw <= b_draw and is_within(study, b, b_draw, allowed) {
+    is_within(study, a, a_draw, allowed)
   }
 
   if a.initial <= b.initial and a_draw >= b_draw {
-    more_water_never_hurts(study, a, b, a_draw, b_draw, study.months.size)
+    more_water_stays_within(study, a, b, a_draw, b_draw, allowed)
   }
 
   if a.initial >= b.initial and a_draw <= b_draw {
-    more_water_never_hurts(study, b, a, b_draw, a_draw, study.months.size)
+    more_water_stays_within(study, b, a, b_draw, a_draw, allowed)
   }
 }
 
-proof fn initial_is_high_enough(study: Study, dam: Dam, allowed: Size) {
+proof fn initial_is_high_enough(study: Study, dam: Dam, allowed: Allowance) {
   claim is_high_enough(dam.initial, study, dam, allowed)
 
   prove every draw in 0..=max_volume {
-    shortages(study, dam, draw) <= most_shortages(study, dam, draw)
+    if sustains(study, dam, draw, allowed) { is_within(study, dam, draw, allowed) }
   } by {
-    compare_runs(study, lowest_run(study, dam, draw), dam, draw, draw)
+    compare_runs(study, lowest_run(study, dam, draw), dam, draw, draw, allowed)
   }
 }

@@ -2,7 +2,7 @@ part of yields
 
 import ../balance { Balance }
 import ../runs {
-  lowest_run_holds, lowest_run_is_lowest, more_water_never_hurts, most_shortages,
+  lowest_run_holds, lowest_run_is_lowest, is_within, more_water_stays_within, sustains,
   trace_shows_shortages,
 }
 import ../study { full_years_deliver_the_draw }
@@ -11,29 +11,30 @@ import ../study { full_years_deliver_the_draw }
 proof fn lowest_run_decides(study: Study, dam: Dam, draw: Volume, target: Reliability) {
   require target.is_valid()
 
-  spec allowed = target.allowed_shortages(study.months.size)
-  claim meets(study, dam, draw, target) == (most_shortages(study, dam, draw) <= allowed)
+  spec allowed = target.allowance(study.years)
+  claim meets(study, dam, draw, target) == sustains(study, dam, draw, allowed)
 
   spec lowest = lowest_run(study, dam, draw)
   lowest_run_is_lowest(study, dam, draw)
   prove every runs: Runs {
-    shortages(study, run_after(study, dam, draw, runs.count), draw)
-      <= shortages(study, lowest, draw)
+    if is_within(study, lowest, draw, allowed) {
+      is_within(study, run_after(study, dam, draw, runs.count), draw, allowed)
+    }
   } by {
-    more_water_never_hurts(
+    more_water_stays_within(
       study,
       lowest,
       run_after(study, dam, draw, runs.count),
       draw,
       draw,
-      study.months.size,
+      allowed,
     )
   }
 }
 
 // A record that repeats can't keep up a draw that's more than its inflow.
 proof fn river_covers_the_draw(study: Study, dam: Dam, draw: Volume) {
-  require not study.is_run_once, most_shortages(study, dam, draw) == 0
+  require not study.is_run_once, shortages(study, lowest_run(study, dam, draw), draw) == 0
   claim draw * (study.months.size / 12) <= study.months.sum(month => month.inflow)
 
   spec lowest = lowest_run(study, dam, draw)
