@@ -61,7 +61,7 @@ export fn fill_yield_table(
   claim before largest_draw(_, _, _) {
     (old table).size == storages.size * targets.size
       and storages.all(storage => study.allows(storage))
-      and targets.all(target => 0 < target.met <= target.out_of)
+      and targets.all(target => target.is_in_range())
   }
 
   if storages.size.checked_mul(targets.size) != table.size { fail :wrong_size }

@@ -1,6 +1,7 @@
 // Turns a reliability target into the shortages that a run may have.
 
 import ./tally { Tally }
+import ./units { max_volume }
 import ./years { Years }
 
 // The demand has to be met in full in at least `met` out of every `out_of` months or water years,
@@ -11,9 +12,21 @@ pub data Reliability {
   // Whether it counts water years, and not months. A part-year can use up the allowance of short
   // years, but only whole years add to it.
   counts_years: Bool = false,
+  // The greatest shortfall that any water year may have, from 0 to max_volume. If there's none,
+  // only the count matters.
+  limit: Int? = none,
 }
 
-pub fn Reliability.is_valid(self) -> Bool { 0 < @met <= @out_of }
+pub fn Reliability.is_valid(self) -> Bool {
+  claim result == @is_in_range()
+
+  if @limit is some(limit) and not 0 <= limit <= max_volume { return false }
+  0 < @met <= @out_of
+}
+
+pub spec fn Reliability.is_in_range(self) -> Bool {
+  0 < @met <= @out_of and if @limit is some(limit) { 0 <= limit <= max_volume } else { true }
+}
 
 pub spec fn Reliability.is_met(self, short: Int, periods: Int) -> Bool {
   (periods - short) * @out_of >= periods * @met
@@ -28,15 +41,24 @@ pub fn Reliability.allowed_shortages(self, periods: Size) -> Size {
 }
 
 // What a target allows in each run of one record.
-pub data Allowance { shortages: Size, counts_years: Bool = false }
+pub data Allowance { shortages: Size, counts_years: Bool = false, limit: Int? = none }
 
 pub fn Reliability.allowance(self, years: Years) -> Allowance {
   require @is_valid()
 
   periods = if @counts_years { years.whole_count } else { years.months }
-  Allowance { shortages: @allowed_shortages(periods), counts_years: @counts_years }
+  Allowance { shortages: @allowed_shortages(periods), counts_years: @counts_years, limit: @limit }
 }
 
 pub fn Allowance.admits(self, tally: Tally) -> Bool {
+  @admits_count(tally) and @admits_shortfall(tally)
+}
+
+pub fn Allowance.admits_count(self, tally: Tally) -> Bool {
   (if @counts_years { tally.short_years } else { tally.short_months }) <= @shortages
+}
+
+pub fn Allowance.admits_shortfall(self, tally: Tally) -> Bool {
+  limit = @limit else return true
+  tally.worst_shortfall() <= limit
 }

@@ -4,7 +4,7 @@ part proofs/runs
 
 import ./reliability { Allowance }
 import ./study { Dam, Study }
-import ./tally { Tally, is_worst_year, short_years_in }
+import ./tally { Tally, is_worst_year, keeps_limit, short_years_in }
 import ./units { Volume }
 import ./yearly { begin_run }
 
@@ -52,11 +52,13 @@ pub spec fn lowest_run(study: Study, dam: Dam, draw: Volume) -> Dam {
 
 // Whether one run's shortages are within the allowance.
 pub spec fn is_within(study: Study, dam: Dam, draw: Volume, allowed: Allowance) -> Bool {
-  if allowed.counts_years {
-    short_years_in(study, dam, draw, study.years.count) <= allowed.shortages
+  short = if allowed.counts_years {
+    short_years_in(study, dam, draw, study.years.count)
   } else {
-    shortages(study, dam, draw) <= allowed.shortages
+    shortages(study, dam, draw)
   }
+
+  short <= allowed.shortages and keeps_limit(study, dam, draw, allowed.limit)
 }
 
 // Whether the lowest run is within the allowance. No other run is worse.

@@ -31,6 +31,12 @@ pub spec fn short_years_in(study: Study, dam: Dam, draw: Volume, count: Int) -> 
   range_list(0, count).count(year => year_shortages(study, dam, draw, year) > 0)
 }
 
+// Whether no water year of a run lacks more than the limit, if there is one.
+pub spec fn keeps_limit(study: Study, dam: Dam, draw: Volume, limit: Int?) -> Bool {
+  most = limit else return true
+  every year in 0..study.years.count { year_shortfall(study, dam, draw, year) <= most }
+}
+
 // Whether this is the worst of a run's first `count` water years, or is none if none lacks
 // anything.
 pub spec fn is_worst_year(

@@ -9,7 +9,7 @@ import ./reliability { Reliability }
 import ./runs { Runs, find_lowest_run, lowest_run, run, run_after, shortages }
 import ./search { largest_draw }
 import ./study { Dam, Storage, Study }
-import ./tally { WorstYear, is_worst_year, short_years_in }
+import ./tally { WorstYear, is_worst_year, keeps_limit, short_years_in }
 import ./units { Volume, max_volume }
 
 // What one storage can promise at one reliability target.
@@ -24,6 +24,10 @@ pub data Yield {
   short_years: Int,
   // The worst of them, or none if no year is short.
   worst_year: WorstYear?,
+  // What one cubic metre more would break, which is the target's count, its limit or both. These
+  // aren't one variant, since C passes in a table that's uninitialized, and a tag would be tested.
+  is_stopped_by_count: Bool,
+  is_stopped_by_limit: Bool,
 }
 
 // Whether one run has few enough short months, or years, for the target.
@@ -35,20 +39,32 @@ spec fn keeps_count(study: Study, dam: Dam, draw: Volume, target: Reliability) -
   }
 }
 
-// Whether every run of the record with this draw meets the target, each counted on its own.
-pub spec fn meets(study: Study, dam: Dam, draw: Volume, target: Reliability) -> Bool {
+// Whether every run of the record with this draw keeps the target's count, each on its own.
+spec fn meets_count(study: Study, dam: Dam, draw: Volume, target: Reliability) -> Bool {
   every runs: Runs {
     keeps_count(study, run_after(study, dam, draw, runs.count), draw, target)
   }
 }
 
-// Whether the entry's draw meets the target, no larger one does, and its drought is the worst one
-// when a cubic metre more is drawn.
+spec fn meets_limit(study: Study, dam: Dam, draw: Volume, target: Reliability) -> Bool {
+  every runs: Runs {
+    keeps_limit(study, run_after(study, dam, draw, runs.count), draw, target.limit)
+  }
+}
+
+pub spec fn meets(study: Study, dam: Dam, draw: Volume, target: Reliability) -> Bool {
+  meets_count(study, dam, draw, target) and meets_limit(study, dam, draw, target)
+}
+
+// Whether the entry's draw meets the target, no larger one does, and it says what goes wrong when a
+// cubic metre more is drawn.
 pub spec fn is_yield(entry: Yield, study: Study, dam: Dam, target: Reliability) -> Bool {
   0 <= entry.draw < max_volume
     and meets(study, dam, entry.draw, target)
     and entry.describes(study, lowest_run(study, dam, entry.draw), entry.draw)
     and (every larger in entry.draw + 1..=max_volume { not meets(study, dam, larger, target) })
+    and entry.is_stopped_by_count == not meets_count(study, dam, entry.draw + 1, target)
+    and entry.is_stopped_by_limit == not meets_limit(study, dam, entry.draw + 1, target)
     and entry.drought.is_worst_in(
       study.trace(lowest_run(study, dam, entry.draw + 1), entry.draw + 1),
       dam.capacity,
@@ -91,13 +107,17 @@ pub fn find_yield(study: Study, dam: Dam, target: Reliability) -> Yield? {
     river_covers_the_draw(study, dam, best)
   }
 
-  drought = critical_drought(study, find_lowest_run(study, dam, best + 1), best + 1)
+  // The search gave up on this draw at its first fault, which needn't have been its only one.
+  lowest = find_lowest_run(study, dam, best + 1)
+  too_much = run(study, lowest, best + 1).tally
   Yield {
     draw: best,
     short_months: tally.short_months,
-    drought,
+    drought: critical_drought(study, lowest, best + 1),
     short_years: tally.short_years,
     worst_year: tally.worst_year,
+    is_stopped_by_count: not allowed.admits_count(too_much),
+    is_stopped_by_limit: not allowed.admits_shortfall(too_much),
   }
 }
 
@@ -113,7 +133,7 @@ fn critical_drought(study: Study, dam: Dam, too_much: Volume) -> Drought {
 
 // Whether every storage and target is valid, and every pair of them has a largest draw.
 pub spec fn can_tabulate(study: Study, storages: [Storage], targets: [Reliability]) -> Bool {
-  targets.all(target => 0 < target.met <= target.out_of) and every storage in storages {
+  targets.all(target => target.is_in_range()) and every storage in storages {
     study.allows(storage)
       and every target in targets { not meets(study, study.dam_for(storage), max_volume, target) }
   }
@@ -142,7 +162,7 @@ pub spec fn is_table_fault(
   targets: [Reliability],
 ) -> Bool {
   match refusal {
-    :bad_target(t) => targets.find_where(target => not 0 < target.met <= target.out_of) == t
+    :bad_target(t) => targets.find_where(target => not target.is_in_range()) == t
     :bad_capacity(_) | :bad_initial(_) => is_first_storage_fault(refusal, study, storages)
     :unbounded_yield(at) => any s, storage in storages {
       can_tabulate(study, storages[..s], targets)

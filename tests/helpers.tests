@@ -67,6 +67,8 @@ pub const blank_yield = Yield {
   drought: Drought { first_month: -1, dry_month: -1, last_month: -1, has_refilled: false },
   short_years: -1,
   worst_year: none,
+  is_stopped_by_count: false,
+  is_stopped_by_limit: false,
 }
 
 pub const blank_year = WaterYear {

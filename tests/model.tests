@@ -206,8 +206,37 @@ fn keeps_count(target: Reliability, site: Site, trace: [Balance]) -> Bool {
   years.count(year => year.short_months > 0) <= allowed
 }
 
+fn keeps_limit(target: Reliability, site: Site, trace: [Balance]) -> Bool {
+  limit = target.limit else return true
+  plain_years(site, trace).all(year => shortfall(year) <= limit)
+}
+
 fn is_met(target: Reliability, site: Site, runs: [List<Balance>]) -> Bool {
-  runs.all(trace => keeps_count(target, site, trace))
+  runs.all(trace => keeps_count(target, site, trace) and keeps_limit(target, site, trace))
+}
+
+// Compares an entry with the runs at one unit more than its yield.
+fn expect_plain_stop(found: Yield, target: Reliability, site: Site, runs: [List<Balance>]) {
+  expect found.is_stopped_by_count == runs.any(trace => not keeps_count(target, site, trace))
+  expect found.is_stopped_by_limit == runs.any(trace => not keeps_limit(target, site, trace))
+}
+
+// Lays the runs end to end, with the last one twice, and follows the calendar through them.
+fn expect_limit_across_joins(target: Reliability, site: Site, runs: [List<Balance>]) {
+  limit = target.limit else return
+  again: List<Balance> = if site.is_run_once { [] } else { runs[runs.size - 1] }
+  var lacking = 0
+  for at, month in runs.join([]) + again {
+    if begins_year(site, at) { lacking = 0 }
+    lacking += month.demand - month.supply
+    expect lacking <= limit
+  }
+}
+
+// Makes a target of either kind, with a limit that's less than `most`.
+fn random_limited(edit rng: random.Rng, most: Int) -> Reliability {
+  counts_years = rng.below(2) == 0
+  Reliability { met: 1 + rng.below(10), out_of: 10, counts_years, limit: rng.below(most) }
 }
 
 test "a trace matches the plain version" (seed: Int) {
@@ -246,11 +275,20 @@ test "a yield by the year matches the one found by trying every draw" (seed: Int
   expect_plain_search(site, random_storage(edit rng, small), target)
 }
 
+test "a yield with a limit matches the one found by trying every draw" (seed: Int) {
+  var rng = random.new(seed)
+  inflows = List.filled_by(1 + rng.below(48), _ => rng.below(small))
+  site = of_each_kind(Site { ..random_site(edit rng, small), inflows })
+  target = random_limited(edit rng, small)
+  expect_plain_search(site, random_storage(edit rng, small), target)
+}
+
 fn expect_plain_search(site: Site, storage: Storage, target: Reliability) {
   losses = plain_losses(site)
 
-  // From this draw on, each month with a share asks for more water than there can be.
-  hopeless = 2 * small * site.shares.sum()
+  // From this draw on, each month with a share asks for more water than there can be, and lacks
+  // more than any limit.
+  hopeless = (2 * small + (target.limit else 0)) * site.shares.sum()
   var draw = hopeless
   while not is_met(target, site, plain_runs(site, losses, storage, draw)) { draw -= 1 }
 
@@ -262,9 +300,14 @@ fn expect_plain_search(site: Site, storage: Storage, target: Reliability) {
   found = site.yields([storage], [target])[0]
   expect found.draw == draw
   expect found.short_months == short_months(site.trace(storage, draw))
-  expect_plain_years(found, plain_years(site, lowest(plain_runs(site, losses, storage, draw))))
-  expect plain_drought(lowest(plain_runs(site, losses, storage, draw + 1)), storage.capacity)
-    == found.drought
+
+  at_yield = plain_runs(site, losses, storage, draw)
+  expect_plain_years(found, plain_years(site, lowest(at_yield)))
+  expect_limit_across_joins(target, site, at_yield)
+
+  above_yield = plain_runs(site, losses, storage, draw + 1)
+  expect_plain_stop(found, target, site, above_yield)
+  expect plain_drought(lowest(above_yield), storage.capacity) == found.drought
 }
 
 // Replays each entry's yield, and one unit more, with the plain version.
@@ -275,9 +318,11 @@ fn expect_plain_table(site: Site, storages: [Storage], targets: [Reliability]) {
     expect site.trace(storage, found.draw) == lowest(at_yield)
     expect is_met(target, site, at_yield) and found.short_months == short_months(lowest(at_yield))
     expect_plain_years(found, plain_years(site, lowest(at_yield)))
+    expect_limit_across_joins(target, site, at_yield)
 
     above_yield = large_runs(site, storage, found.draw + 1)
     expect not is_met(target, site, above_yield)
+    expect_plain_stop(found, target, site, above_yield)
     expect plain_drought(lowest(above_yield), storage.capacity) == found.drought
   }
 }
@@ -293,7 +338,7 @@ test "a real dam's traces, yields and droughts match the plain version" (seed: I
   targets =
     [120, 119 - rng.below(4), 115 - rng.below(5)].map(met => Reliability { met, out_of: 120 })
   yearly = Reliability { met: 1 + rng.below(10), out_of: 10, counts_years: true }
-  expect_plain_table(site, storages, targets + [yearly])
+  expect_plain_table(site, storages, targets + [yearly, random_limited(edit rng, largest / 2)])
 }
 
 test "a storage that takes many runs to settle matches the plain version" (seed: Int) {
@@ -311,12 +356,13 @@ test "a storage that takes many runs to settle matches the plain version" (seed:
   expect_plain_table(site, [random_storage(edit rng, largest)], targets)
 }
 
-test "a yield by the year matches the plain version, where storage is slow to settle" (seed: Int) {
+test "years and limits match the plain version, where storage is slow to settle" (seed: Int) {
   var rng = random.new(seed)
   largest = 2000
   areas = [AreaRow { volume: 0, area: 0 }, AreaRow { volume: largest, area: rng.below(3) * 50 }]
   inflows = List.filled_by(48, _ => rng.below(40))
   site = repeating(Site { ..random_site(edit rng, largest), inflows, areas })
   target = Reliability { met: 1 + rng.below(4), out_of: 4, counts_years: true }
-  expect_plain_table(site, [random_storage(edit rng, largest)], [target])
+  targets = [target, random_limited(edit rng, 100)]
+  expect_plain_table(site, [random_storage(edit rng, largest)], targets)
 }

@@ -3,6 +3,7 @@
 import /reservoir
 import /src/reliability { Reliability }
 import /src/study { Storage }
+import /src/surface { AreaRow }
 import /src/tally { WorstYear }
 import /src/units { max_volume }
 import /src/yields { Yield }
@@ -90,6 +91,20 @@ fn months(met: Int, out_of: Int) -> Reliability { Reliability { met, out_of } }
 
 fn years(met: Int, out_of: Int) -> Reliability { Reliability { met, out_of, counts_years: true } }
 
+fn limited(target: Reliability, limit: Int) -> Reliability { Reliability { ..target, limit } }
+
+table stopped_by(is_count: Bool, is_limit: Bool) -> Str {
+  true  | false => "count"
+  false | true  => "limit"
+  true  | true  => "both"
+  false | false => "nothing"
+}
+
+// The yield, and what one cubic metre more would break.
+fn verdict(entry: Yield) -> (Int, Text) {
+  (entry.draw, stopped_by(entry.is_stopped_by_count, entry.is_stopped_by_limit))
+}
+
 fn lacks(first_month: Int, shortfall: Int) -> WorstYear { WorstYear { first_month, shortfall } }
 
 test "an entry gives its short years, and the worst of them" {
@@ -120,13 +135,14 @@ test "of years that tie, the earliest listed is the worst" {
 
 test "a target may count years" {
   entry = river_yield(from_january, years(1, 2))
-  expect entry.draw == 840
+  expect verdict(entry) == (840, "count")
   expect entry.worst_year == lacks(january_2001, 30)
 }
 
 test "where the years begin decides which shortages share one" {
   entry = river_yield(from_october, years(1, 2))
-  expect (entry.draw, entry.short_months, entry.short_years) == (1080, 2, 1)
+  expect verdict(entry) == (1080, "count")
+  expect (entry.short_months, entry.short_years) == (2, 1)
   expect entry.worst_year == lacks(october_2002, 70)
 }
 
@@ -146,4 +162,45 @@ test "a record with no whole year allows no short year" {
 test "a table may mix targets that count months and years" {
   table = from_october.yields([full(0)], [months(23, 24), years(1, 2), months(21, 24), years(2, 2)])
   expect table.map(entry => entry.draw) == [840, 1080, 1200, 480]
+}
+
+test "a limit bounds the worst year, and an entry says what stops it" {
+  expect verdict(river_yield(from_october, limited(years(1, 2), 50))) == (960, "limit")
+  expect verdict(river_yield(from_october, limited(years(1, 2), 70))) == (1080, "both")
+  expect verdict(river_yield(from_october, limited(years(1, 2), max_volume))) == (1080, "count")
+}
+
+test "a limit of 0 allows no shortage" {
+  entry = river_yield(from_october, limited(years(1, 2), 0))
+  expect verdict(entry) == (480, "limit")
+  expect entry.worst_year is none
+}
+
+test "a target that counts months may have a limit, which a part-year gets all of" {
+  expect river_yield(once(from_october), limited(months(21, 24), 45)).draw == 1020
+}
+
+test "a limit gives a largest draw to a target that had none" {
+  site = Site { ..from_october, shares: [1, 0, 0, 0, 0, 0, 0, 0, 0, 0, 0, 0] }
+  expect river_yield(site, months(11, 12)) fails :unbounded_yield(0)
+  expect river_yield(site, limited(months(11, 12), max_volume - 100)) fails :unbounded_yield(0)
+  expect river_yield(site, limited(months(11, 12), max_volume - 101)).draw == max_volume - 1
+
+  entry = river_yield(site, limited(months(11, 12), 25))
+  expect verdict(entry) == (125, "limit")
+  expect entry.worst_year == lacks(october_2001, 25)
+}
+
+test "what stops a yield is judged once the storage has drained, however long that takes" {
+  areas = [AreaRow { volume: 0, area: 0 }, AreaRow { volume: max_volume, area: 0 }]
+  site = Site { inflows: List.filled(24, 10), areas, is_run_once: false }
+  targets = [years(1, 2), limited(years(1, 2), 11), limited(years(1, 2), 12)]
+  expect site.yields([full(max_volume)], targets).map(verdict)
+    == [(120, "count"), (120, "both"), (120, "count")]
+}
+
+test "a limit that's out of range is refused as a bad target" {
+  limit = each(-1, max_volume + 1, Int.min_value(), Int.max_value())
+  target = limited(each(months(1, 2), years(1, 2)), limit)
+  expect from_october.yields([full(0)], [years(1, 2), target, months(0, 1)]) fails :bad_target(1)
 }
