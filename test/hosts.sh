@@ -85,3 +85,80 @@ expect_unreadable_2015 dist/appended.csv
 # They were lost in a crash, which left zero bytes in their place.
 { sed 73q hosts/c/sample.csv; head -c 2000 /dev/zero; } > dist/zeroed.csv
 expect_unreadable_2015 dist/zeroed.csv
+
+# Prints the largest dam's yield at a target, its short months and years, its worst year with its
+# shortfall, and what stops it.
+entry() {
+  target=$1
+  shift
+  dist/plan "$@" hosts/c/sample.csv |
+    awk -v target="$target" '$1 == 480000000 && $2 == target { print $3, $4, $5, $6, $7, $8 }'
+}
+
+test "$(entry 90/100 --water-year 11)" = "347735370 18 4 2016-11 211480531 count"
+test "$(entry 90/100 --water-year 11 --years)" = "277744362 6 1 2017-11 141958620 count"
+test "$(entry 90/100 --years | cut -d' ' -f1)" = 257411283
+
+limited="--years --water-year 11 --limit 20000000"
+test "$(entry 90/100 $limited | cut -d' ' -f1,4-)" = "233745537 2017-11 20000000 limit"
+test "$(entry 98/100 $limited)" = "226273127 0 0 none - count"
+test "$(entry 100/100 --limit 0)" = "226273127 0 0 none - both"
+
+# The options may come in any order.
+dist/plan --once $limited hosts/c/sample.csv > dist/yields.txt
+for options in "$limited --once" "--limit 20000000 --once --water-year 11 --years"; do
+  dist/plan $options hosts/c/sample.csv | diff dist/yields.txt -
+done
+
+# Prints the largest dam's trace, at the yield for 90 out of 100 years from November.
+trace() {
+  dist/plan "$@" hosts/c/sample.csv 480000000 277744362
+}
+
+# Naming a month leaves a trace as it was.
+trace > dist/months.csv
+trace --water-year 11 | diff dist/months.csv -
+
+# By year, it's the months added up, with those before the first November in the last year.
+awk -F, '
+  BEGIN { print "first_month,months,demand,supply,short_months" }
+  NR > 1 {
+    year = substr($1, 1, 4) - (substr($1, 6) + 0 < 11)
+    if (year == 2008) year = 2023
+    demand[year] += $4; supply[year] += $5; short[year] += $5 < $4
+  }
+  END {
+    for (y = 2009; y <= 2023; y++) printf "%d-11,12,%d,%d,%d\n", y, demand[y], supply[y], short[y]
+  }' dist/months.csv > dist/years.csv
+trace --water-year 11 --years | diff dist/years.csv -
+test "$(trace --years --once --water-year 11 | cut -d, -f1,2 | sed -n '2p; 3p; $p' | paste -sd' ')" \
+  = "2009-01,10 2009-11,12 2023-11,2"
+
+# Checks that the planner prints nothing but a refusal with these words.
+expect_refusal() {
+  words=$1
+  shift
+  status=0
+  dist/plan "$@" > dist/output.txt 2> dist/refusal.txt || status=$?
+  test "$status" = 1
+  test ! -s dist/output.txt
+  grep -qF -- "$words" dist/refusal.txt
+}
+
+for month in 13 0; do
+  expect_refusal "water year isn't from 1 to 12" --water-year $month hosts/c/sample.csv
+done
+
+for limit in -1 1000000000000001; do
+  expect_refusal "its limit isn't from 0 to" --limit $limit hosts/c/sample.csv
+done
+
+expect_refusal "a trace has no target" --limit 0 hosts/c/sample.csv 480000000 1
+expect_refusal "a trace has no target" --years --limit 5 hosts/c/sample.csv 480000000 1
+
+for options in --limit "--limit 2e7" "--water-year November" "--limit 1 --limit 2" "--once --once"; do
+  expect_refusal usage $options hosts/c/sample.csv
+done
+
+expect_refusal usage --water-year
+expect_refusal usage hosts/c/sample.csv --years

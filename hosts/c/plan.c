@@ -1,11 +1,17 @@
 // A small planning program for a made-up dam with wet winters and dry summers.
 //
-//   plan [--once] RECORD.csv                  prints a table of yields
-//   plan [--once] RECORD.csv CAPACITY DRAW    prints the storage trace for that draw, as CSV
+//   plan [OPTIONS] RECORD.csv                  prints a table of yields
+//   plan [OPTIONS] RECORD.csv CAPACITY DRAW    prints the storage trace for that draw, as CSV
+//
+//   --once            runs the record just once
+//   --water-year M    begins each water year in month M, where January is 1
+//   --years           makes the targets count water years, and prints a trace by water year
+//   --limit N         lets no water year lack more than N cubic metres, and is only for a table
 //
 // The record has a heading, and then a line of year,month,inflow for each month.
 #include <errno.h>
 #include <inttypes.h>
+#include <stddef.h>
 #include <stdio.h>
 #include <stdlib.h>
 #include <string.h>
@@ -14,6 +20,7 @@
 
 #define COUNT(array) (sizeof(array) / sizeof *(array))
 #define HEADING "year,month,inflow"
+#define USAGE "plan [--once] [--water-year M] [--years] [--limit N] RECORD.csv [CAPACITY DRAW]"
 
 // A spreadsheet begins a file with this when it saves it as "CSV UTF-8".
 #define BYTE_ORDER_MARK "\xEF\xBB\xBF"
@@ -30,11 +37,16 @@ static const reservoir_Storage storages[] = {
   {.capacity = 240000000, .initial = 240000000},
   {.capacity = 480000000, .initial = 480000000},
 };
-static const reservoir_Reliability targets[] = {
+static const reservoir_Reliability reliabilities[] = {
   {.met = 100, .out_of = 100},
   {.met = 98, .out_of = 100},
   {.met = 90, .out_of = 100},
 };
+
+typedef struct {
+  bool is_run_once, counts_years;
+  reservoir_IntOrNone water_year_start, limit;
+} Options;
 
 static _Noreturn void stop(const char *what, const char *why) {
   fprintf(stderr, "plan: %s: %s\n", what, why);
@@ -54,6 +66,31 @@ static const char *read_number(const char *text, char end, int64_t *number) {
   errno = 0;
   *number = strtoll(text, &rest, 10);
   return errno == 0 && rest != text && *rest == end ? rest + 1 : NULL;
+}
+
+// Reads an option's number, and leaves its range for the library to check.
+static reservoir_IntOrNone read_value(const char *text) {
+  reservoir_IntOrNone number = {.is_some = true};
+  if (!text || !read_number(text, '\0', &number.value)) stop("usage", USAGE);
+  return number;
+}
+
+// Reads each option at most once, and returns the arguments that follow them.
+static char **read_options(char **args, Options *options) {
+  for (; *args; args++) {
+    if (!options->is_run_once && strcmp(*args, "--once") == 0) {
+      options->is_run_once = true;
+    } else if (!options->counts_years && strcmp(*args, "--years") == 0) {
+      options->counts_years = true;
+    } else if (!options->water_year_start.is_some && strcmp(*args, "--water-year") == 0) {
+      options->water_year_start = read_value(*++args);
+    } else if (!options->limit.is_some && strcmp(*args, "--limit") == 0) {
+      options->limit = read_value(*++args);
+    } else {
+      break;
+    }
+  }
+  return args;
 }
 
 static bool read_inflow(const char *line, reservoir_Inflow *inflow) {
@@ -103,7 +140,28 @@ static void print_month(const char *before, reservoir_Inflow month) {
   printf("%s%" PRId64 "-%02" PRId64, before, month.year, month.month);
 }
 
-static void print_yields(const reservoir_Study *study, reservoir_InflowSlice record) {
+static void print_year_columns(reservoir_Yield yield, reservoir_InflowSlice record) {
+  printf("  %11" PRId64, yield.short_years);
+  if (yield.worst_year.is_some) {
+    print_month("     ", record.data[yield.worst_year.value.first_month]);
+    printf("  %10" PRId64, yield.worst_year.value.shortfall);
+  } else {
+    printf("  %10s  %10s", "none", "-");
+  }
+
+  bool by_count = yield.is_stopped_by_count, by_limit = yield.is_stopped_by_limit;
+  printf("  %10s", by_count && by_limit ? "both" : by_count ? "count" : "limit");
+}
+
+static void print_yields(const reservoir_Study *study, reservoir_InflowSlice record,
+                         Options options) {
+  reservoir_Reliability targets[COUNT(reliabilities)];
+  for (size_t at = 0; at < COUNT(targets); at++) {
+    targets[at] = reliabilities[at];
+    targets[at].counts_years = options.counts_years;
+    targets[at].limit = options.limit;
+  }
+
   reservoir_Yield table[COUNT(storages) * COUNT(targets)];
   reservoir_NothingOrRefusal filled = reservoir_fill_yield_table(
     study, (reservoir_StorageSlice){storages, COUNT(storages)},
@@ -111,12 +169,16 @@ static void print_yields(const reservoir_Study *study, reservoir_InflowSlice rec
     (reservoir_MutableYieldSlice){table, COUNT(table)});
   if (filled.kind == reservoir_NothingOrRefusal_failed) refuse(&filled.failed);
 
-  puts(" capacity   target  yield/year  short  critical drought");
+  bool shows_years =
+    options.counts_years || options.water_year_start.is_some || options.limit.is_some;
+  printf(" capacity   target  yield/year  short%s  critical drought\n",
+         shows_years ? "  short years  worst year   shortfall  stopped by" : "");
   for (size_t at = 0; at < COUNT(table); at++) {
     reservoir_Reliability target = targets[at % COUNT(targets)];
     printf("%9" PRId64 "  %3" PRId64 "/%" PRId64 "  %10" PRId64 "  %5" PRId64,
            storages[at / COUNT(targets)].capacity, target.met, target.out_of, table[at].draw,
            table[at].short_months);
+    if (shows_years) print_year_columns(table[at], record);
 
     reservoir_Drought drought = table[at].drought;
     print_month("  from ", record.data[drought.first_month]);
@@ -149,32 +211,57 @@ static void print_trace(const reservoir_Study *study, reservoir_InflowSlice reco
   free(trace);
 }
 
-int main(int argc, char **argv) {
-  bool is_run_once = argc > 1 && strcmp(argv[1], "--once") == 0;
-  if (is_run_once) {
-    argc--;
-    argv++;
+static void print_years(const reservoir_Study *study, reservoir_InflowSlice record,
+                        int64_t capacity, int64_t draw) {
+  size_t count = (size_t)reservoir_count_water_years(study);
+  reservoir_WaterYear *years = calloc(count, sizeof *years);
+  if (!years) stop("trace", "out of memory");
+
+  reservoir_Storage storage = {.capacity = capacity, .initial = capacity};
+  reservoir_NothingOrRefusal filled = reservoir_fill_water_years(
+    study, &storage, draw, (reservoir_MutableWaterYearSlice){years, count});
+  if (filled.kind == reservoir_NothingOrRefusal_failed) refuse(&filled.failed);
+
+  puts("first_month,months,demand,supply,short_months");
+  for (size_t at = 0; at < count; at++) {
+    reservoir_WaterYear year = years[at];
+    print_month("", record.data[year.first_month]);
+    printf(",%" PRId64 ",%" PRId64 ",%" PRId64 ",%" PRId64 "\n", year.months, year.demand,
+           year.supply, year.short_months);
   }
+  free(years);
+}
+
+int main(int argc, char **argv) {
+  if (argc < 2) stop("usage", USAGE);
+
+  Options options = {0};
+  char **args = read_options(argv + 1, &options);
+  ptrdiff_t count = argv + argc - args;
 
   int64_t capacity = 0, draw = 0;
   bool wants_trace =
-    argc == 4 && read_number(argv[2], '\0', &capacity) && read_number(argv[3], '\0', &draw);
-  if (argc != 2 && !wants_trace) stop("usage", "plan [--once] RECORD.csv [CAPACITY DRAW]");
+    count == 3 && read_number(args[1], '\0', &capacity) && read_number(args[2], '\0', &draw);
+  if (count != 1 && !wants_trace) stop("usage", USAGE);
+  if (wants_trace && options.limit.is_some) stop("--limit", "a trace has no target to limit");
 
   reservoir_Inputs inputs = {
-    .record = read_record(argv[1]),
+    .record = read_record(args[0]),
     .shares = {{12, 11, 10, 8, 7, 6, 6, 6, 7, 8, 9, 10}},
     .evaporation = {{230, 190, 160, 100, 60, 45, 45, 60, 85, 135, 185, 220}},
     .areas = {areas, COUNT(areas)},
-    .is_run_once = is_run_once,
+    .is_run_once = options.is_run_once,
+    .water_year_start = options.water_year_start,
   };
   reservoir_StudyOrRefusal study = reservoir_Study_new(&inputs);
   if (study.kind == reservoir_StudyOrRefusal_failed) refuse(&study.failed);
 
-  if (wants_trace) {
-    print_trace(&study.ok, inputs.record, capacity, draw);
+  if (!wants_trace) {
+    print_yields(&study.ok, inputs.record, options);
+  } else if (options.counts_years) {
+    print_years(&study.ok, inputs.record, capacity, draw);
   } else {
-    print_yields(&study.ok, inputs.record);
+    print_trace(&study.ok, inputs.record, capacity, draw);
   }
 
   reservoir_drop_Study(&study.ok);
