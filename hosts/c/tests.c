@@ -28,8 +28,13 @@ static const int64_t depths[12] = {230, 190, 160, 100, 60, 45, 45, 60, 85, 135, 
 // The calendar month that each record begins in, where January is 0.
 enum { OCTOBER = 9 };
 
+// The tests of water years begin them in May, which leaves seven months before the first.
+static const reservoir_IntOrNone from_may = {.is_some = true, .value = 5};
+enum { OPENING = 7 };
+
 // The kind of record that the tests are being run with.
 static bool is_run_once;
+static reservoir_IntOrNone water_year_start;
 
 // Makes up a record of wet winters and dry summers, which begins in October 1920.
 static reservoir_Inflow *make_record(size_t months) {
@@ -57,6 +62,7 @@ static reservoir_StudyOrRefusal make_study(const reservoir_Inflow *record, size_
     .shares = {{12, 11, 10, 8, 7, 6, 6, 6, 7, 8, 9, 10}},
     .areas = {areas, COUNT(areas)},
     .is_run_once = is_run_once,
+    .water_year_start = water_year_start,
   };
   memcpy(&inputs.evaporation, depths, sizeof depths);
   return reservoir_Study_new(&inputs);
@@ -273,6 +279,103 @@ static void test_each_yield_of_a_long_record_is_the_largest_that_meets_its_targe
   reservoir_drop_Study(&study);
 }
 
+// Fills one entry, which begins as rubbish, as it may in a caller's own array.
+static reservoir_Yield find_yield(const reservoir_Study *study, reservoir_Storage storage,
+                                  reservoir_Reliability target) {
+  reservoir_Yield yield;
+  memset(&yield, 0xAA, sizeof yield);
+  reservoir_NothingOrRefusal filled = reservoir_fill_yield_table(
+    study, (reservoir_StorageSlice){&storage, 1}, (reservoir_ReliabilitySlice){&target, 1},
+    (reservoir_MutableYieldSlice){&yield, 1});
+  EXPECT(filled.kind == reservoir_NothingOrRefusal_ok);
+  return yield;
+}
+
+typedef struct {
+  int64_t short_months, short_years, whole_years;
+  reservoir_WorstYear worst;
+} Shortages;
+
+// Replays a draw by water year from May, and checks each year against the months of the trace.
+static Shortages replay_years(const reservoir_Study *study, size_t months,
+                              reservoir_Storage storage, int64_t draw) {
+  size_t count = (size_t)reservoir_count_water_years(study);
+  reservoir_WaterYear *years = malloc(count * sizeof *years);
+  EXPECT(years);
+  reservoir_NothingOrRefusal filled = reservoir_fill_water_years(
+    study, &storage, draw, (reservoir_MutableWaterYearSlice){years, count});
+  EXPECT(filled.kind == reservoir_NothingOrRefusal_ok);
+
+  reservoir_Balance *trace = checked_trace(study, months, storage, draw);
+  size_t at = is_run_once ? 0 : OPENING, end = at + months;
+  Shortages found = {0};
+  for (size_t year = 0; year < count; year++) {
+    EXPECT(at < end);
+    reservoir_WaterYear sum = {.first_month = (int64_t)at};
+    do {
+      reservoir_Balance month = trace[at++ % months];
+      sum.months++;
+      sum.demand += month.demand;
+      sum.supply += month.supply;
+      sum.short_months += month.supply < month.demand;
+    } while (at < end && at % 12 != OPENING);
+    EXPECT(memcmp(&years[year], &sum, sizeof sum) == 0);
+
+    found.short_months += sum.short_months;
+    found.short_years += sum.short_months > 0;
+    found.whole_years += sum.months == 12;
+    if (sum.demand - sum.supply > found.worst.shortfall) {
+      found.worst =
+        (reservoir_WorstYear){.first_month = sum.first_month, .shortfall = sum.demand - sum.supply};
+    }
+  }
+  EXPECT(at == end);
+  free(trace);
+  free(years);
+  return found;
+}
+
+static bool keeps_count(reservoir_Reliability target, Shortages found, int64_t months) {
+  return target.counts_years ? meets(target, found.short_years, found.whole_years)
+                             : meets(target, found.short_months, months);
+}
+
+static bool keeps_limit(reservoir_Reliability target, Shortages found) {
+  return !target.limit.is_some || found.worst.shortfall <= target.limit.value;
+}
+
+static const reservoir_Reliability yearly_or_limited[] = {
+  {.met = 98, .out_of = 100, .counts_years = true},
+  {.met = 9, .out_of = 10, .counts_years = true, .limit = {.is_some = true, .value = 50000000}},
+  {.met = 9, .out_of = 10, .limit = {.is_some = true, .value = 150000000}},
+};
+
+static void test_a_long_record_keeps_its_yearly_targets_and_limits(void) {
+  enum { MONTHS = 12 * 10000 };
+  water_year_start = from_may;
+  reservoir_Study study = sample_study(MONTHS);
+  water_year_start.is_some = false;
+
+  for (size_t at = 0; at < COUNT(storages) * COUNT(yearly_or_limited); at++) {
+    reservoir_Storage storage = storages[at / COUNT(yearly_or_limited)];
+    reservoir_Reliability target = yearly_or_limited[at % COUNT(yearly_or_limited)];
+    reservoir_Yield yield = find_yield(&study, storage, target);
+
+    Shortages found = replay_years(&study, MONTHS, storage, yield.draw);
+    EXPECT(keeps_count(target, found, MONTHS) && keeps_limit(target, found));
+    EXPECT(yield.short_months == found.short_months && yield.short_years == found.short_years);
+    EXPECT(yield.worst_year.is_some == (found.short_years > 0));
+    EXPECT(!yield.worst_year.is_some ||
+           memcmp(&yield.worst_year.value, &found.worst, sizeof found.worst) == 0);
+
+    Shortages above = replay_years(&study, MONTHS, storage, yield.draw + 1);
+    EXPECT(yield.is_stopped_by_count == !keeps_count(target, above, MONTHS));
+    EXPECT(yield.is_stopped_by_limit == !keeps_limit(target, above));
+    EXPECT(yield.is_stopped_by_count || yield.is_stopped_by_limit);
+  }
+  reservoir_drop_Study(&study);
+}
+
 static void test_threads_may_share_a_study(void) {
   reservoir_Study study = sample_study(12 * 500);
   Sweep alone = {.study = &study}, together[4];
@@ -312,6 +415,73 @@ static void test_repeating_takes_at_most_three_times_as_long(void) {
   EXPECT(is_fast);
 }
 
+static const reservoir_Storage vast = {.capacity = 1000000000000000, .initial = 1000000000000000};
+
+// A vast lake that never evaporates, and so may take trillions of runs to settle.
+// This frees the record.
+static reservoir_Study slow_study(reservoir_Inflow *record, size_t months) {
+  reservoir_AreaRow no_area[] = {{.volume = 0}, {.volume = vast.capacity}};
+  reservoir_Inputs inputs = {
+    .record = {record, months},
+    .shares = {{1, 1, 1, 1, 1, 1, 1, 1, 1, 1, 1, 1}},
+    .areas = {no_area, COUNT(no_area)},
+    .water_year_start = water_year_start,
+  };
+  reservoir_StudyOrRefusal made = reservoir_Study_new(&inputs);
+  free(record);
+  EXPECT(made.kind == reservoir_StudyOrRefusal_ok);
+  return made.ok;
+}
+
+static void test_a_trickle_into_a_vast_lake_is_answered_within_a_second(void) {
+  reservoir_Inflow *record = make_record(24);
+  for (size_t at = 0; at < 24; at++) record[at].volume = 10;
+  reservoir_Study study = slow_study(record, 24);
+
+  clock_t began = clock();
+  reservoir_Reliability target = {.met = 1, .out_of = 2, .counts_years = true};
+  EXPECT(find_yield(&study, vast, target).draw == 120);
+
+  target.limit = (reservoir_IntOrNone){.is_some = true, .value = 11};
+  reservoir_Yield limited = find_yield(&study, vast, target);
+  EXPECT(limited.draw == 120 && limited.is_stopped_by_count && limited.is_stopped_by_limit);
+  EXPECT(clock() - began < CLOCKS_PER_SEC);
+  reservoir_drop_Study(&study);
+}
+
+static clock_t time_yield(const reservoir_Study *study, reservoir_Storage storage,
+                          reservoir_Reliability target) {
+  clock_t began = clock();
+  find_yield(study, storage, target);
+  return clock() - began;
+}
+
+// Compares each target with one that has the same fraction, but counts months and has no limit.
+static void expect_at_most_double(const reservoir_Study *study, reservoir_Storage storage) {
+  for (size_t at = 0; at < COUNT(yearly_or_limited); at++) {
+    reservoir_Reliability target = yearly_or_limited[at];
+    reservoir_Reliability plain = {.met = target.met, .out_of = target.out_of};
+    bool is_fast = false;
+    for (int i = 0; i < 3 && !is_fast; i++) {
+      is_fast = time_yield(study, storage, target) <= 2 * time_yield(study, storage, plain);
+    }
+    EXPECT(is_fast);
+  }
+}
+
+static void test_years_and_limits_take_at_most_twice_as_long(void) {
+  enum { MONTHS = 12 * 5000 };
+  is_run_once = false;
+  water_year_start = from_may;
+  reservoir_Study ordinary = sample_study(MONTHS), slow = slow_study(make_record(MONTHS), MONTHS);
+  water_year_start.is_some = false;
+
+  expect_at_most_double(&ordinary, storages[2]);
+  expect_at_most_double(&slow, vast);
+  reservoir_drop_Study(&ordinary);
+  reservoir_drop_Study(&slow);
+}
+
 static void run_tests(void) {
   test_a_trace_balances();
   test_a_missing_month_is_refused();
@@ -319,6 +489,7 @@ static void run_tests(void) {
   test_bad_arguments_do_not_abort();
   test_a_refused_table_names_the_storage_and_is_left_alone();
   test_each_yield_of_a_long_record_is_the_largest_that_meets_its_target();
+  test_a_long_record_keeps_its_yearly_targets_and_limits();
   test_threads_may_share_a_study();
 }
 
@@ -328,5 +499,7 @@ int main(void) {
   is_run_once = true;
   run_tests();
   test_repeating_takes_at_most_three_times_as_long();
+  test_a_trickle_into_a_vast_lake_is_answered_within_a_second();
+  test_years_and_limits_take_at_most_twice_as_long();
   return 0;
 }
