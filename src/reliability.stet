@@ -1,7 +1,7 @@
 // Turns a reliability target into the shortages that a run may have.
 
 import ./tally { Tally }
-import ./units { max_volume }
+import ./units { Volume, max_volume }
 import ./years { Years }
 
 // The demand has to be met in full in at least `met` out of every `out_of` months or water years,
@@ -41,13 +41,17 @@ pub fn Reliability.allowed_shortages(self, periods: Size) -> Size {
 }
 
 // What a target allows in each run of one record.
-pub data Allowance { shortages: Size, counts_years: Bool = false, limit: Int? = none }
+pub data Allowance { shortages: Size, counts_years: Bool = false, limit: Volume? = none }
 
 pub fn Reliability.allowance(self, years: Years) -> Allowance {
   require @is_valid()
 
   periods = if @counts_years { years.whole_count } else { years.months }
-  Allowance { shortages: @allowed_shortages(periods), counts_years: @counts_years, limit: @limit }
+  Allowance {
+    shortages: @allowed_shortages(periods),
+    counts_years: @counts_years,
+    limit: @limit.map(limit => Volume(limit)),
+  }
 }
 
 pub fn Allowance.admits(self, tally: Tally) -> Bool {

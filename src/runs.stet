@@ -50,15 +50,19 @@ pub spec fn lowest_run(study: Study, dam: Dam, draw: Volume) -> Dam {
   if next.initial < dam.initial { lowest_run(study, next, draw) } else { dam }
 }
 
-// Whether one run's shortages are within the allowance.
-pub spec fn is_within(study: Study, dam: Dam, draw: Volume, allowed: Allowance) -> Bool {
-  short = if allowed.counts_years {
+// How many of a run's months are short, or how many of its water years.
+pub spec fn counted_shortages(study: Study, dam: Dam, draw: Volume, counts_years: Bool) -> Int {
+  if counts_years {
     short_years_in(study, dam, draw, study.years.count)
   } else {
     shortages(study, dam, draw)
   }
+}
 
-  short <= allowed.shortages and keeps_limit(study, dam, draw, allowed.limit)
+// Whether one run's shortages are within the allowance.
+pub spec fn is_within(study: Study, dam: Dam, draw: Volume, allowed: Allowance) -> Bool {
+  counted_shortages(study, dam, draw, allowed.counts_years) <= allowed.shortages
+    and keeps_limit(study, dam, draw, allowed.limit)
 }
 
 // Whether the lowest run is within the allowance. No other run is worse.
@@ -86,13 +90,22 @@ pub fn try_run(study: Study, dam: Dam, draw: Volume, allowed: Allowance) -> Outc
   // The opening is only counted with the last year, but it may be too short by itself.
   var opening = Tally {}
   opening.add(progress.opening)
+  proof opening_is_part_of_the_run(study, dam, draw, progress.opening)
   if not allowed.admits(opening) { return none }
 
   for year in 0..study.years.count {
-    tally.add(progress.run_year(study, dam, draw, year))
+    invariant progress.is_at(study, dam, draw, year) and tally.is_of(study, dam, draw, year)
+    invariant allowed.admits(tally) and 0 <= tally.short_years <= tally.short_months <= 12 * year
+
+    totals = progress.run_year(study, dam, draw, year)
+    spec before = tally
+    tally.add(totals)
+    proof tally_grows(study, dam, draw, year, totals, before, tally)
+    proof tally_tells(study, dam, draw, year + 1, tally, allowed)
     if not allowed.admits(tally) { return none }
   }
 
+  proof tally_tells(study, dam, draw, study.years.count, tally, allowed)
   Outcome { end: progress.storage, tally }
 }
 

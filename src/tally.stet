@@ -1,5 +1,7 @@
 // Counts a run's shortages by month and by water year, and finds its worst year.
 
+part proofs/tally
+
 import ./study { Dam, Study }
 import ./units { Volume }
 import ./yearly { WaterYear, months_of }
@@ -24,6 +26,11 @@ pub spec fn year_shortfall(study: Study, dam: Dam, draw: Volume, year: Int) -> I
 pub spec fn year_shortages(study: Study, dam: Dam, draw: Volume, year: Int) -> Int {
   if not 0 <= year < study.years.count { return 0 }
   months_of(study, dam, draw, year).count(month => month.supply < month.demand)
+}
+
+// How many months are short in a run's first `count` water years.
+pub spec fn short_months_in(study: Study, dam: Dam, draw: Volume, count: Int) -> Int {
+  range_list(0, count).sum(year => year_shortages(study, dam, draw, year))
 }
 
 // How many of a run's first `count` water years have a short month.
@@ -51,19 +58,30 @@ pub spec fn is_worst_year(
   if worst_year is some(worst) {
     worst.shortfall > 0
       and (every year in 0..count { year_shortfall(study, dam, draw, year) <= worst.shortfall })
-      and range_list(0, count)
-          .find_where(year => year_shortfall(study, dam, draw, year) == worst.shortfall)
-        is some(first)
-      and worst.first_month == study.years.first_month(first)
+      and any first in 0..count {
+        worst.first_month == study.years.first_month(first)
+          and worst.shortfall == year_shortfall(study, dam, draw, first)
+          and every year in 0..first { year_shortfall(study, dam, draw, year) < worst.shortfall }
+      }
   } else {
     every year in 0..count { year_shortfall(study, dam, draw, year) == 0 }
   }
+}
+
+// Whether this is the tally of a run's first `count` water years.
+pub spec fn Tally.is_of(self, study: Study, dam: Dam, draw: Volume, count: Int) -> Bool {
+  0 <= count <= study.years.count
+    and @short_months == short_months_in(study, dam, draw, count)
+    and @short_years == short_years_in(study, dam, draw, count)
+    and is_worst_year(@worst_year, study, dam, draw, count)
 }
 
 pub fn Tally.worst_shortfall(self) -> Int { @worst_year?.shortfall else 0 }
 
 // Takes in the next year that's listed.
 pub fn Tally.add(edit self, year: WaterYear) {
+  proved require year.is_in_range() and 0 <= @short_years <= @short_months <= 1 << 60
+
   @short_months += year.short_months
   if year.short_months > 0 { @short_years += 1 }
 

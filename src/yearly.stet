@@ -2,7 +2,7 @@
 
 import ./balance { Balance }
 import ./study { Dam, Study }
-import ./units { Volume }
+import ./units { Volume, max_volume }
 
 // What one water year asked for and got, in cubic metres.
 pub data WaterYear {
@@ -24,6 +24,11 @@ pub spec fn WaterYear.adds_up(self, months: [Balance]) -> Bool {
     and @demand == months.sum(month => month.demand)
     and @supply == months.sum(month => month.supply)
     and @short_months == months.count(month => month.supply < month.demand)
+}
+
+// Whether the figures are in the range that so many months can have.
+pub spec fn WaterYear.is_in_range(self) -> Bool {
+  0 <= @short_months <= @months <= 12 and 0 <= @supply <= @demand <= @months * max_volume
 }
 
 // One water year's months, when the record is run from its beginning.
@@ -51,6 +56,7 @@ pub data Progress {
 pub spec fn Progress.is_at(self, study: Study, dam: Dam, draw: Volume, year: Int) -> Bool {
   0 <= year <= study.years.count
     and @storage == study.storage_after(dam, draw, study.years.first_month(year))
+    and @opening.is_in_range()
     and @opening.adds_up(study.trace(dam, draw)[..study.years.first_month(0)])
 }
 
@@ -66,6 +72,7 @@ pub fn begin_run(study: Study, dam: Dam, draw: Volume) -> Progress {
 pub fn Progress.run_year(edit self, study: Study, dam: Dam, draw: Volume, year: Size) -> WaterYear {
   proved require year < study.years.count and @is_at(study, dam, draw, year)
   claim @is_at(study, dam, draw, year + 1) and result.is_of(study, dam, draw, year)
+  claim result.is_in_range()
 
   (first, end) = (study.years.first_month(year), study.years.first_month(year + 1))
   var totals = run_months(study, dam, draw, first, end, edit @storage)
@@ -92,6 +99,7 @@ fn run_months(
   proved require storage == study.storage_after(dam, draw, first)
   claim storage == study.storage_after(dam, draw, end)
   claim result.first_month == first and result.adds_up(study.trace(dam, draw)[first..end])
+  claim result.is_in_range()
 
   var demand = 0, supply = 0, short_months = 0
   for at in first..end {

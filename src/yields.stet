@@ -110,6 +110,8 @@ pub fn find_yield(study: Study, dam: Dam, target: Reliability) -> Yield? {
   // The search gave up on this draw at its first fault, which needn't have been its only one.
   lowest = find_lowest_run(study, dam, best + 1)
   too_much = run(study, lowest, best + 1).tally
+  proof lowest_run_decides(study, dam, best + 1, target)
+  proof no_shortage_is_within(study, lowest, best + 1, allowed)
   Yield {
     draw: best,
     short_months: tally.short_months,

@@ -3,6 +3,11 @@ part of runs
 import ../balance { Balance }
 import ../demand { more_draw_asks_more }
 import ../evaporation { more_leaves_more, more_loses_more }
+import ../tally {
+  counts_never_fall, short_months_in, short_months_lack, short_years_lack, tally_grows,
+  year_shortages, year_shortfall,
+}
+import ../yearly { WaterYear, months_of }
 
 // A run with more water to start from and a smaller draw never has less in storage, and never has
 // more short months.
@@ -32,6 +37,65 @@ pub proof fn more_water_never_hurts(
   }
 }
 
+// So it lacks no more in any of the record's months.
+proof fn more_water_lacks_less(
+  study: Study,
+  lower: Dam,
+  higher: Dam,
+  more: Volume,
+  less: Volume,
+  first: Int,
+  end: Int,
+) {
+  require lower.capacity == higher.capacity, lower.initial <= higher.initial
+  require less <= more, 0 <= first <= end <= study.months.size
+  claim study.trace(higher, less)[first..end].sum(month => month.demand - month.supply)
+    <= study.trace(lower, more)[first..end].sum(month => month.demand - month.supply)
+
+  if first < end {
+    more_water_lacks_less(study, lower, higher, more, less, first, end - 1)
+    more_water_never_hurts(study, lower, higher, more, less, end - 1)
+
+    spec month = study.months[end - 1]
+    spec low = study.storage_after(lower, more, end - 1)
+    spec high = study.storage_after(higher, less, end - 1)
+    more_leaves_more(study.evaporation[month.calendar], low, high)
+    more_draw_asks_more(study.season, less, more, month.calendar)
+    spec worse = study.replayed(lower, more, end - 1)
+    spec better = study.replayed(higher, less, end - 1)
+    prove better.demand - better.supply <= worse.demand - worse.supply
+  }
+}
+
+// Nor does it in any of the first `count` water years, so no more of those are short.
+proof fn more_water_helps_each_year(
+  study: Study,
+  lower: Dam,
+  higher: Dam,
+  more: Volume,
+  less: Volume,
+  count: Int,
+) {
+  require lower.capacity == higher.capacity, lower.initial <= higher.initial
+  require less <= more, 0 <= count <= study.years.count
+  claim every year in 0..count {
+    year_shortfall(study, higher, less, year) <= year_shortfall(study, lower, more, year)
+  }
+
+  claim short_years_in(study, higher, less, count) <= short_years_in(study, lower, more, count)
+
+  if count > 0 {
+    more_water_helps_each_year(study, lower, higher, more, less, count - 1)
+    spec first = study.years.first_month(count - 1)
+    more_water_lacks_less(study, lower, higher, more, less, first, study.years.first_month(count))
+    more_water_lacks_less(study, lower, higher, more, less, 0, study.years.first_month(0))
+    prove year_shortfall(study, higher, less, count - 1)
+      <= year_shortfall(study, lower, more, count - 1)
+    short_years_lack(study, lower, more, count - 1)
+    short_years_lack(study, higher, less, count - 1)
+  }
+}
+
 // So it's within any allowance that the other run is.
 pub proof fn more_water_stays_within(
   study: Study,
@@ -42,9 +106,16 @@ pub proof fn more_water_stays_within(
   allowed: Allowance,
 ) {
   require lower.capacity == higher.capacity, lower.initial <= higher.initial, less <= more
+  claim counted_shortages(study, higher, less, allowed.counts_years)
+    <= counted_shortages(study, lower, more, allowed.counts_years)
+  claim if keeps_limit(study, lower, more, allowed.limit) {
+    keeps_limit(study, higher, less, allowed.limit)
+  }
+
   claim if is_within(study, lower, more, allowed) { is_within(study, higher, less, allowed) }
 
   more_water_never_hurts(study, lower, higher, more, less, study.months.size)
+  more_water_helps_each_year(study, lower, higher, more, less, study.years.count)
 }
 
 // Two runs with the same draw never move apart.
@@ -188,6 +259,23 @@ pub proof fn no_draw_is_within(study: Study, dam: Dam, allowed: Allowance) {
   claim is_within(study, dam, 0, allowed)
 
   no_draw_has_no_shortage(study, dam, study.months.size)
+  no_shortage_is_within(study, dam, 0, allowed)
+}
+
+// A run with no short month is within any allowance.
+pub proof fn no_shortage_is_within(study: Study, dam: Dam, draw: Volume, allowed: Allowance) {
+  claim if shortages(study, dam, draw) == 0 { is_within(study, dam, draw, allowed) }
+
+  years_have_every_shortage(study, dam, draw, study.years.count)
+  if shortages(study, dam, draw) == 0 {
+    prove every year in 0..study.years.count {
+      year_shortages(study, dam, draw, year) == 0 and year_shortfall(study, dam, draw, year) == 0
+    } by {
+      counts_never_fall(study, dam, draw, 0, year)
+      counts_never_fall(study, dam, draw, year + 1, study.years.count)
+      short_years_lack(study, dam, draw, year)
+    }
+  }
 }
 
 proof fn no_draw_has_no_shortage(study: Study, dam: Dam, count: Int) {
@@ -207,4 +295,56 @@ pub proof fn trace_shows_shortages(study: Study, dam: Dam, draw: Volume, trace: 
   if trace.size > 0 {
     trace_shows_shortages(study, dam, draw, trace[..trace.size - 1])
   }
+}
+
+// Once the last year has taken in the opening, the years have all of the run's short months.
+proof fn years_have_every_shortage(study: Study, dam: Dam, draw: Volume, count: Int) {
+  require 0 <= count <= study.years.count
+
+  spec trace = study.trace(dam, draw)
+  spec first = if count == study.years.count { 0 } else { study.years.first_month(0) }
+  claim short_months_in(study, dam, draw, count)
+    == trace[first..study.years.first_month(count)].count(month => month.supply < month.demand)
+  claim if count == study.years.count {
+    short_months_in(study, dam, draw, count) == shortages(study, dam, draw)
+  }
+
+  if count > 0 { years_have_every_shortage(study, dam, draw, count - 1) }
+  trace_shows_shortages(study, dam, draw, trace)
+}
+
+// A run is beyond its allowance if some of its years are. All of them settle it either way.
+proof fn tally_tells(
+  study: Study,
+  dam: Dam,
+  draw: Volume,
+  count: Int,
+  tally: Tally,
+  allowed: Allowance,
+) {
+  require tally.is_of(study, dam, draw, count)
+  claim if is_within(study, dam, draw, allowed) { allowed.admits(tally) }
+  claim if count == study.years.count {
+    tally.short_months == shortages(study, dam, draw)
+      and allowed.admits(tally) == is_within(study, dam, draw, allowed)
+  }
+
+  counts_never_fall(study, dam, draw, count, study.years.count)
+  years_have_every_shortage(study, dam, draw, study.years.count)
+}
+
+// The whole run is at least as short as its opening.
+proof fn opening_is_part_of_the_run(study: Study, dam: Dam, draw: Volume, opening: WaterYear) {
+  require opening.adds_up(study.trace(dam, draw)[..study.years.first_month(0)])
+
+  spec last = study.years.count - 1
+  claim opening.short_months <= shortages(study, dam, draw)
+  claim if opening.short_months > 0 { short_years_in(study, dam, draw, study.years.count) > 0 }
+  claim opening.demand - opening.supply <= year_shortfall(study, dam, draw, last)
+
+  spec trace = study.trace(dam, draw)
+  trace_shows_shortages(study, dam, draw, trace)
+  short_months_lack(trace[..study.years.first_month(0)])
+  short_months_lack(trace[study.years.first_month(last)..study.years.first_month(last + 1)])
+  prove opening.short_months <= year_shortages(study, dam, draw, last)
 }

@@ -2,34 +2,46 @@ part of yields
 
 import ../balance { Balance }
 import ../runs {
-  lowest_run_holds, lowest_run_is_lowest, is_within, more_water_stays_within, sustains,
-  trace_shows_shortages,
+  lowest_run_holds, lowest_run_is_lowest, counted_shortages, is_within, no_shortage_is_within,
+  more_water_stays_within, sustains, trace_shows_shortages,
 }
 import ../study { full_years_deliver_the_draw }
 
-// Every run meets a target just when the lowest does.
+// Every run meets a target, or either part of it, just when the lowest does.
 proof fn lowest_run_decides(study: Study, dam: Dam, draw: Volume, target: Reliability) {
   require target.is_valid()
 
   spec allowed = target.allowance(study.years)
+  spec lowest = lowest_run(study, dam, draw)
+  claim meets_count(study, dam, draw, target)
+    == (counted_shortages(study, lowest, draw, allowed.counts_years) <= allowed.shortages)
+  claim meets_limit(study, dam, draw, target) == keeps_limit(study, lowest, draw, allowed.limit)
   claim meets(study, dam, draw, target) == sustains(study, dam, draw, allowed)
 
-  spec lowest = lowest_run(study, dam, draw)
   lowest_run_is_lowest(study, dam, draw)
+  allowance_is_the_count(study, lowest, draw, target)
+  prove allowed.limit == target.limit
   prove every runs: Runs {
-    if is_within(study, lowest, draw, allowed) {
-      is_within(study, run_after(study, dam, draw, runs.count), draw, allowed)
-    }
+    later = run_after(study, dam, draw, runs.count)
+    (if keeps_count(study, lowest, draw, target) { keeps_count(study, later, draw, target) })
+      and (if keeps_limit(study, lowest, draw, target.limit) {
+        keeps_limit(study, later, draw, target.limit)
+      })
   } by {
-    more_water_stays_within(
-      study,
-      lowest,
-      run_after(study, dam, draw, runs.count),
-      draw,
-      draw,
-      allowed,
-    )
+    spec higher = run_after(study, dam, draw, runs.count)
+    more_water_stays_within(study, lowest, higher, draw, draw, allowed)
+    allowance_is_the_count(study, higher, draw, target)
   }
+}
+
+proof fn allowance_is_the_count(study: Study, dam: Dam, draw: Volume, target: Reliability) {
+  require target.is_valid()
+
+  spec allowed = target.allowance(study.years)
+  claim keeps_count(study, dam, draw, target)
+    == (counted_shortages(study, dam, draw, allowed.counts_years) <= allowed.shortages)
+
+  prove 0 <= short_years_in(study, dam, draw, study.years.count) <= study.years.count
 }
 
 // A record that repeats can't keep up a draw that's more than its inflow.
