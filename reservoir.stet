@@ -13,7 +13,10 @@ import ./src/runs {
 import ./src/search { largest_draw }
 import ./src/study { Storage, Study, full_years_deliver_the_draw }
 import ./src/units { Volume, max_volume }
-import ./src/yearly { WaterYear, replay_years }
+import ./src/yearly {
+  WaterYear, are_end_to_end, have_same_totals, replay_years, whole_years_deliver_the_draw,
+  years_add_up_to_the_trace, years_follow_the_calendar,
+}
 import ./src/yields { Yield, can_tabulate, is_table, is_table_fault, tabulate }
 
 // Finds the yield of each storage at each target. `table` needs one entry for each pair, and gets
@@ -178,6 +181,31 @@ export fn fill_water_years(study: Study, storage: Storage, draw: Int, edit years
     }
   }
 
+  // The years are the calendar's, and every month is in exactly one of them.
+  claim if succeeds {
+    are_end_to_end(years, study) and every year in years { year.fits_the_calendar(study) }
+  }
+
+  // Each adds up its own months of the trace, and together they add up all of it.
+  claim if succeeds {
+    trace = study.trace(lowest_run(study, study.dam_for(storage), draw), draw)
+    have_same_totals(years, trace) and every year in years {
+      year.adds_up((trace + trace)[year.first_month..year.first_month + year.months])
+    }
+  }
+
+  // A whole year with no shortage delivers the draw, and less than 12 more.
+  claim if succeeds {
+    every year in years {
+      if year.months == 12 and year.short_months == 0 { draw <= year.supply < draw + 12 }
+    }
+  }
+
+  // These are the whole years that a target's allowance is a part of.
+  claim if succeeds {
+    years.count(year => year.months == 12) == study.years.whole_count
+  }
+
   // These are the years that a yield's target is judged by.
   claim if succeeds {
     every at, year in years {
@@ -189,5 +217,10 @@ export fn fill_water_years(study: Study, storage: Storage, draw: Int, edit years
   checked_draw = Volume.of(draw) else fail :bad_draw
   if years.size != study.years.count { fail :wrong_size }
 
-  replay_years(study, find_lowest_run(study, dam, checked_draw), checked_draw, edit years)
+  lowest = find_lowest_run(study, dam, checked_draw)
+  replay_years(study, lowest, checked_draw, edit years)
+
+  proof years_follow_the_calendar(study, lowest, checked_draw, years)
+  proof years_add_up_to_the_trace(study, lowest, checked_draw, years)
+  proof whole_years_deliver_the_draw(study, lowest, checked_draw, years)
 }

@@ -117,6 +117,11 @@ export fn Study.new(inputs: Inputs) -> Study fails Refusal {
   }
 }
 
+// Whether a water year begins this many months after the record does, which may be beyond its ends.
+pub spec fn Study.begins_year(self, at: Int) -> Bool {
+  (@months[0].calendar + at).floor_mod(12) == @year_start
+}
+
 pub spec fn Study.allows(self, storage: Storage) -> Bool {
   0 <= storage.initial <= storage.capacity <= @max_capacity
 }

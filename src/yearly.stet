@@ -1,5 +1,7 @@
 // Runs the record a water year at a time.
 
+part proofs/yearly
+
 import ./balance { Balance }
 import ./study { Dam, Study }
 import ./units { Volume, max_volume }
@@ -24,6 +26,36 @@ pub spec fn WaterYear.adds_up(self, months: [Balance]) -> Bool {
     and @demand == months.sum(month => month.demand)
     and @supply == months.sum(month => month.supply)
     and @short_months == months.count(month => month.supply < month.demand)
+}
+
+// Whether the year runs from one start of a water year to the next. Only the ends of a record
+// that's run once may cut it short.
+pub spec fn WaterYear.fits_the_calendar(self, study: Study) -> Bool {
+  end = @first_month + @months
+  0 <= @first_month < study.months.size
+    and 1 <= @months <= 12
+    and (study.begins_year(@first_month) or (study.is_run_once and @first_month == 0))
+    and (study.begins_year(end) or (study.is_run_once and end == study.months.size))
+    and every at in @first_month + 1..end { not study.begins_year(at) }
+}
+
+// Whether each year begins where the one before it ended, and together they go round the record
+// just once. So every month is in exactly one of them.
+pub spec fn are_end_to_end(years: [WaterYear], study: Study) -> Bool {
+  first = years.first() else return false
+  last = years[years.size - 1]
+  (first.first_month == 0 or not study.is_run_once)
+    and last.first_month + last.months == first.first_month + study.months.size
+    and every at in 1..years.size {
+      years[at].first_month == years[at - 1].first_month + years[at - 1].months
+    }
+}
+
+pub spec fn have_same_totals(years: [WaterYear], months: [Balance]) -> Bool {
+  years.sum(year => year.months) == months.size
+    and years.sum(year => year.demand) == months.sum(month => month.demand)
+    and years.sum(year => year.supply) == months.sum(month => month.supply)
+    and years.sum(year => year.short_months) == months.count(month => month.supply < month.demand)
 }
 
 // Whether the figures are in the range that so many months can have.

@@ -25,7 +25,7 @@ pub proof fn full_years_deliver_the_draw(study: Study, draw: Volume, trace: [Bal
 }
 
 // A year has each calendar month once, whichever it begins in.
-proof fn any_year_covers_the_draw(season: Season, draw: Volume, first: Int, year: [Balance]) {
+pub proof fn any_year_covers_the_draw(season: Season, draw: Volume, first: Int, year: [Balance]) {
   require 0 <= first < 12, year.size == 12
   require every at, month in year { month.supply == season.demand(draw, (first + at) % 12) }
   claim draw <= year.sum(month => month.supply) < draw + 12
