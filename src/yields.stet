@@ -4,6 +4,7 @@ part proofs/yields
 
 import ./balance { blank_balance }
 import ./drought { Drought, worst_drought }
+import ./limit_rule { no_year_lacks_more }
 import ./refusal { Refusal }
 import ./reliability { Reliability }
 import ./runs { Runs, find_lowest_run, lowest_run, run, run_after, shortages }
@@ -61,6 +62,7 @@ pub spec fn meets(study: Study, dam: Dam, draw: Volume, target: Reliability) -> 
 pub spec fn is_yield(entry: Yield, study: Study, dam: Dam, target: Reliability) -> Bool {
   0 <= entry.draw < max_volume
     and meets(study, dam, entry.draw, target)
+    and (if target.limit is some(limit) { no_year_lacks_more(study, dam, entry.draw, limit) })
     and entry.describes(study, lowest_run(study, dam, entry.draw), entry.draw)
     and (every larger in entry.draw + 1..=max_volume { not meets(study, dam, larger, target) })
     and entry.is_stopped_by_count == not meets_count(study, dam, entry.draw + 1, target)
@@ -105,6 +107,10 @@ pub fn find_yield(study: Study, dam: Dam, target: Reliability) -> Yield? {
     best * (study.months.size / 12) <= study.months.sum(month => month.inflow)
   } by {
     river_covers_the_draw(study, dam, best)
+  }
+
+  prove if allowed.limit is some(limit) { no_year_lacks_more(study, dam, best, limit) } by {
+    if allowed.limit is some(most) { lowest_run_bounds_every_year(study, dam, best, most) }
   }
 
   // The search gave up on this draw at its first fault, which needn't have been its only one.

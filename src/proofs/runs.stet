@@ -38,7 +38,7 @@ pub proof fn more_water_never_hurts(
 }
 
 // So it lacks no more in any of the record's months.
-proof fn more_water_lacks_less(
+pub proof fn more_water_lacks_less(
   study: Study,
   lower: Dam,
   higher: Dam,

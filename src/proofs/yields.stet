@@ -1,6 +1,7 @@
 part of yields
 
 import ../balance { Balance }
+import ../limit_rule { lowest_run_bounds_every_year }
 import ../runs {
   lowest_run_holds, lowest_run_is_lowest, counted_shortages, is_within, no_shortage_is_within,
   more_water_stays_within, sustains, trace_shows_shortages,
