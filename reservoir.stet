@@ -53,6 +53,9 @@ export fn fill_yield_table(
     }
   }
 
+  // A caller can index its record by a worst year too, and always has a reason for the yield.
+  claim if succeeds { table.all(entry => entry.is_consistent(study)) }
+
   claim if fails refusal {
     match refusal {
       :wrong_size => table.size != storages.size * targets.size

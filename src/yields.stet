@@ -80,6 +80,14 @@ spec fn Yield.describes(self, study: Study, dam: Dam, draw: Volume) -> Bool {
     and is_worst_year(@worst_year, study, dam, draw, study.years.count)
 }
 
+// Whether there's a worst year just when a year is short, it begins in the record, and something
+// stops the yield.
+pub spec fn Yield.is_consistent(self, study: Study) -> Bool {
+  (@worst_year is none) == (@short_years == 0)
+    and (if @worst_year is some(worst) { 0 <= worst.first_month < study.months.size })
+    and (@is_stopped_by_count or @is_stopped_by_limit)
+}
+
 // Whether an entry with no short month draws no more than the river brings, if the record repeats.
 pub spec fn is_within_inflow(entry: Yield, study: Study) -> Bool {
   study.is_run_once
@@ -92,7 +100,9 @@ pub fn find_yield(study: Study, dam: Dam, target: Reliability) -> Yield? {
   require target.is_valid()
   claim (result is none) == meets(study, dam, max_volume, target)
   claim if result is some(entry) { is_yield(entry, study, dam, target) }
-  claim if result is some(entry) { is_within_inflow(entry, study) }
+  claim if result is some(entry) {
+    is_within_inflow(entry, study) and entry.is_consistent(study)
+  }
 
   allowed = target.allowance(study.years)
   prove every draw in 0..=max_volume {
@@ -103,6 +113,7 @@ pub fn find_yield(study: Study, dam: Dam, target: Reliability) -> Yield? {
 
   best = try largest_draw(study, dam, allowed)
   tally = run(study, find_lowest_run(study, dam, best), best).tally
+  proof worst_year_is_short(study, lowest_run(study, dam, best), best, tally.worst_year)
   prove if not study.is_run_once and tally.short_months == 0 {
     best * (study.months.size / 12) <= study.months.sum(month => month.inflow)
   } by {
@@ -205,7 +216,10 @@ pub fn tabulate(study: Study, storages: [Storage], targets: [Reliability]) -> Li
     fails Refusal {
   claim succeeds == can_tabulate(study, storages, targets)
   claim if succeeds { is_table(result, study, storages, targets) }
-  claim if succeeds { result.all(entry => is_within_inflow(entry, study)) }
+  claim if succeeds {
+    result.all(entry => is_within_inflow(entry, study) and entry.is_consistent(study))
+  }
+
   claim if fails refusal { is_table_fault(refusal, study, storages, targets) }
 
   if targets.find_where(target => not target.is_valid()) is some(at) { fail :bad_target(at) }
@@ -215,12 +229,12 @@ pub fn tabulate(study: Study, storages: [Storage], targets: [Reliability]) -> Li
   var table = List<Yield>()
   for s, dam in dams {
     invariant is_table(table, study, storages[..s], targets)
-    invariant table.all(entry => is_within_inflow(entry, study))
+    invariant table.all(entry => is_within_inflow(entry, study) and entry.is_consistent(study))
 
     var row = List<Yield>()
     for t, target in targets {
       invariant row.size == t
-      invariant row.all(entry => is_within_inflow(entry, study))
+      invariant row.all(entry => is_within_inflow(entry, study) and entry.is_consistent(study))
 
       row.push(find_yield(study, dam, target) else fail :unbounded_yield(table.size + t))
     }

@@ -69,3 +69,14 @@ pub proof fn counts_never_fall(study: Study, dam: Dam, draw: Volume, fewer: Int,
 
   if fewer < more { counts_never_fall(study, dam, draw, fewer, more - 1) }
 }
+
+pub proof fn worst_year_is_short(study: Study, dam: Dam, draw: Volume, worst_year: WorstYear?) {
+  require is_worst_year(worst_year, study, dam, draw, study.years.count)
+  claim (worst_year is none) == (short_years_in(study, dam, draw, study.years.count) == 0)
+
+  prove every year in 0..study.years.count {
+    (year_shortfall(study, dam, draw, year) > 0) == (year_shortages(study, dam, draw, year) > 0)
+  } by {
+    short_years_lack(study, dam, draw, year)
+  }
+}

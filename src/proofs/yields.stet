@@ -7,6 +7,7 @@ import ../runs {
   more_water_stays_within, sustains, trace_shows_shortages,
 }
 import ../study { full_years_deliver_the_draw }
+import ../tally { worst_year_is_short }
 
 // Every run meets a target, or either part of it, just when the lowest does.
 proof fn lowest_run_decides(study: Study, dam: Dam, draw: Volume, target: Reliability) {
