@@ -94,6 +94,7 @@ pub fn try_run(study: Study, dam: Dam, draw: Volume, allowed: Allowance) -> Outc
   if not allowed.admits(opening) { return none }
 
   for year in 0..study.years.count {
+    // The years so far have been run and counted, and are within the allowance.
     invariant progress.is_at(study, dam, draw, year) and tally.is_of(study, dam, draw, year)
     invariant allowed.admits(tally) and 0 <= tally.short_years <= tally.short_months <= 12 * year
 

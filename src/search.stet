@@ -73,7 +73,7 @@ pub fn largest_draw(study: Study, dam: Dam, allowed: Allowance) -> Volume? {
   var starts = Starts { low: 0, high: dam.initial }
   if try_draw(study, dam, max_volume, allowed, edit starts) { return none }
 
-  // Starting from the limit costs little, since a draw that's far too large fails early.
+  // Starting from max_volume costs little, since a draw that's far too large fails early.
   proof no_draw_is_within(study, lowest_run(study, dam, 0), allowed)
   var best: Volume = 0, too_much: Volume = max_volume
   while too_much - best > 1 {

@@ -80,10 +80,11 @@ spec fn Yield.describes(self, study: Study, dam: Dam, draw: Volume) -> Bool {
     and is_worst_year(@worst_year, study, dam, draw, study.years.count)
 }
 
-// Whether there's a worst year just when a year is short, it begins in the record, and something
-// stops the yield.
+// Whether the entry names only months of the record, has a worst year just when a year is short,
+// and says that something stops the yield.
 pub spec fn Yield.is_consistent(self, study: Study) -> Bool {
-  (@worst_year is none) == (@short_years == 0)
+  0 <= @drought.first_month <= @drought.dry_month <= @drought.last_month < study.months.size
+    and (@worst_year is none) == (@short_years == 0)
     and (if @worst_year is some(worst) { 0 <= worst.first_month < study.months.size })
     and (@is_stopped_by_count or @is_stopped_by_limit)
 }
@@ -229,12 +230,10 @@ pub fn tabulate(study: Study, storages: [Storage], targets: [Reliability]) -> Li
   var table = List<Yield>()
   for s, dam in dams {
     invariant is_table(table, study, storages[..s], targets)
-    invariant table.all(entry => is_within_inflow(entry, study) and entry.is_consistent(study))
 
     var row = List<Yield>()
     for t, target in targets {
       invariant row.size == t
-      invariant row.all(entry => is_within_inflow(entry, study) and entry.is_consistent(study))
 
       row.push(find_yield(study, dam, target) else fail :unbounded_yield(table.size + t))
     }

@@ -56,7 +56,6 @@ proof fn year_is_bounded(
     short_months_lack(
       study.trace(lowest, draw)[years.first_month(last)..years.first_month(last + 1)]
     )
-    prove months[..first + 12] == study.trace(this, draw)[..opening]
     prove lacking(months, first) <= year_shortfall(study, lowest, draw, last)
   } else {
     spec start = years.first_month(year)
@@ -64,6 +63,8 @@ proof fn year_is_bounded(
     spec beyond = if year == last { opening } else { 0 }
     more_water_lacks_less(study, lowest, this, draw, draw, start, end)
     more_water_lacks_less(study, lowest, next, draw, draw, 0, beyond)
+
+    // The last year ends with the next run's opening, where the library counts this run's own.
     prove months[max(first, 0)..min(first + 12, months.size)]
       == study.trace(this, draw)[start..end] + study.trace(next, draw)[..beyond]
     prove lacking(months, first) <= year_shortfall(study, lowest, draw, year)

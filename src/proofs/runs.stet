@@ -4,8 +4,7 @@ import ../balance { Balance }
 import ../demand { more_draw_asks_more }
 import ../evaporation { more_leaves_more, more_loses_more }
 import ../tally {
-  counts_never_fall, short_months_in, short_months_lack, short_years_lack, tally_grows,
-  year_shortages, year_shortfall,
+  short_months_in, short_months_lack, short_years_lack, tally_grows, year_shortages, year_shortfall,
 }
 import ../yearly { WaterYear, months_of }
 
@@ -60,7 +59,6 @@ pub proof fn more_water_lacks_less(
     spec low = study.storage_after(lower, more, end - 1)
     spec high = study.storage_after(higher, less, end - 1)
     more_leaves_more(study.evaporation[month.calendar], low, high)
-    more_draw_asks_more(study.season, less, more, month.calendar)
     spec worse = study.replayed(lower, more, end - 1)
     spec better = study.replayed(higher, less, end - 1)
     prove better.demand - better.supply <= worse.demand - worse.supply
@@ -89,8 +87,6 @@ proof fn more_water_helps_each_year(
     spec first = study.years.first_month(count - 1)
     more_water_lacks_less(study, lower, higher, more, less, first, study.years.first_month(count))
     more_water_lacks_less(study, lower, higher, more, less, 0, study.years.first_month(0))
-    prove year_shortfall(study, higher, less, count - 1)
-      <= year_shortfall(study, lower, more, count - 1)
     short_years_lack(study, lower, more, count - 1)
     short_years_lack(study, higher, less, count - 1)
   }
@@ -191,8 +187,6 @@ pub proof fn lowest_run_is_lowest(study: Study, dam: Dam, draw: Volume) {
   }
 
   lowest_run_happens(study, dam, draw)
-  spec before = Runs { count: runs_before_lowest(study, dam, draw) }
-  prove run_after(study, dam, draw, before.count) == lowest
 }
 
 spec fn runs_before_lowest(study: Study, dam: Dam, draw: Volume) -> Int {
@@ -271,8 +265,6 @@ pub proof fn no_shortage_is_within(study: Study, dam: Dam, draw: Volume, allowed
     prove every year in 0..study.years.count {
       year_shortages(study, dam, draw, year) == 0 and year_shortfall(study, dam, draw, year) == 0
     } by {
-      counts_never_fall(study, dam, draw, 0, year)
-      counts_never_fall(study, dam, draw, year + 1, study.years.count)
       short_years_lack(study, dam, draw, year)
     }
   }
@@ -329,7 +321,6 @@ proof fn tally_tells(
       and allowed.admits(tally) == is_within(study, dam, draw, allowed)
   }
 
-  counts_never_fall(study, dam, draw, count, study.years.count)
   years_have_every_shortage(study, dam, draw, study.years.count)
 }
 
@@ -344,7 +335,6 @@ proof fn opening_is_part_of_the_run(study: Study, dam: Dam, draw: Volume, openin
 
   spec trace = study.trace(dam, draw)
   trace_shows_shortages(study, dam, draw, trace)
-  short_months_lack(trace[..study.years.first_month(0)])
   short_months_lack(trace[study.years.first_month(last)..study.years.first_month(last + 1)])
   prove opening.short_months <= year_shortages(study, dam, draw, last)
 }

@@ -9,7 +9,6 @@ pub proof fn short_years_lack(study: Study, dam: Dam, draw: Volume, year: Int) {
 
   if 0 <= year < study.years.count {
     spec months = months_of(study, dam, draw, year)
-    prove every month in months { month.supply <= month.demand }
     short_months_lack(months)
   }
 }
@@ -30,8 +29,6 @@ pub proof fn totals_show_shortages(study: Study, dam: Dam, draw: Volume, at: Int
   require year.is_of(study, dam, draw, at)
   claim year.demand - year.supply == year_shortfall(study, dam, draw, at)
   claim year.short_months == year_shortages(study, dam, draw, at)
-
-  short_months_lack(months_of(study, dam, draw, at))
 }
 
 // Adding the next year to a run's tally keeps it true.
@@ -59,15 +56,6 @@ pub proof fn tally_grows(
 
   totals_show_shortages(study, dam, draw, at, year)
   short_years_lack(study, dam, draw, at)
-}
-
-// Later years can only add to a run's shortages.
-pub proof fn counts_never_fall(study: Study, dam: Dam, draw: Volume, fewer: Int, more: Int) {
-  require 0 <= fewer <= more
-  claim short_years_in(study, dam, draw, fewer) <= short_years_in(study, dam, draw, more)
-  claim short_months_in(study, dam, draw, fewer) <= short_months_in(study, dam, draw, more)
-
-  if fewer < more { counts_never_fall(study, dam, draw, fewer, more - 1) }
 }
 
 pub proof fn worst_year_is_short(study: Study, dam: Dam, draw: Volume, worst_year: WorstYear?) {

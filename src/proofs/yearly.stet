@@ -17,14 +17,6 @@ pub proof fn years_follow_the_calendar(study: Study, dam: Dam, draw: Volume, yea
 
   claim every year in years {
     year.adds_up((trace + trace)[year.first_month..year.first_month + year.months])
-  } by {
-    prove every at in 0..years.size {
-      years[at].adds_up(
-        (trace + trace)[years[at].first_month..years[at].first_month + years[at].months]
-      )
-    } by {
-      year_fits(study, dam, draw, at, years[at])
-    }
   }
 
   claim years.count(year => year.months == 12) == study.years.whole_count by {
@@ -51,8 +43,6 @@ proof fn whole_years_are_counted(study: Study, dam: Dam, draw: Volume, years: [W
 
   if years.size > 0 {
     whole_years_are_counted(study, dam, draw, years[..years.size - 1])
-    prove (years[years.size - 1].months == 12)
-      == (0 < years.size - before_whole <= study.years.whole_count)
   }
 }
 

@@ -21,8 +21,6 @@ proof fn lowest_run_decides(study: Study, dam: Dam, draw: Volume, target: Reliab
   claim meets(study, dam, draw, target) == sustains(study, dam, draw, allowed)
 
   lowest_run_is_lowest(study, dam, draw)
-  allowance_is_the_count(study, lowest, draw, target)
-  prove allowed.limit == target.limit
   prove every runs: Runs {
     later = run_after(study, dam, draw, runs.count)
     (if keeps_count(study, lowest, draw, target) { keeps_count(study, later, draw, target) })
@@ -32,18 +30,7 @@ proof fn lowest_run_decides(study: Study, dam: Dam, draw: Volume, target: Reliab
   } by {
     spec higher = run_after(study, dam, draw, runs.count)
     more_water_stays_within(study, lowest, higher, draw, draw, allowed)
-    allowance_is_the_count(study, higher, draw, target)
   }
-}
-
-proof fn allowance_is_the_count(study: Study, dam: Dam, draw: Volume, target: Reliability) {
-  require target.is_valid()
-
-  spec allowed = target.allowance(study.years)
-  claim keeps_count(study, dam, draw, target)
-    == (counted_shortages(study, dam, draw, allowed.counts_years) <= allowed.shortages)
-
-  prove 0 <= short_years_in(study, dam, draw, study.years.count) <= study.years.count
 }
 
 // A record that repeats can't keep up a draw that's more than its inflow.
