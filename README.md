@@ -3,7 +3,7 @@
 A library for C that finds how much water a reservoir can promise each year. Give it a record of
 monthly inflows, seasonal demand shares, evaporation rates and a table of volumes and areas. It
 fills a table with the largest steady draw for each storage size and reliability target, names the
-critical drought of each, and replays any draw into a month-by-month trace.
+critical drought and the worst year of each, and replays any draw by month or by water year.
 
 ## Try it
 ```sh
@@ -19,6 +19,21 @@ These are the largest dam's rows. The sample's dam and inflows are made up, and 
 480000000  100/100   226273127      0  from 2014-11, dry 2018-04, full 2020-09
 480000000   98/100   246748580      3  from 2014-11, dry 2018-01, full 2020-09
 480000000   90/100   347735370     18  from 2009-10, dry 2012-04, full 2021-09
+```
+Three more options may go before the file's name, in any order with `--once`. With any of them, the
+table also has each entry's short years, its worst year with the shortfall, and what stops it.
+
+| Option | What it does |
+|-|-|
+| `--water-year M` | Begins each water year in month M, where January is 1. |
+| `--years` | Makes the targets count years, and prints a trace by water year. |
+| `--limit N` | Lets no water year lack more than N cubic metres. It's refused with a trace. |
+
+These are two rows from `--years --water-year 11 --limit 20000000`, without their droughts.
+```text
+ capacity   target  yield/year  short  short years  worst year   shortfall  stopped by
+480000000   98/100   226273127      0            0        none           -       count
+480000000   90/100   233745537      2            1     2017-11    20000000       limit
 ```
 To ship the library, build it with `release` in place of `build`.
 
@@ -60,9 +75,19 @@ int main(void) {
 | `reservoir_Study_new` | Checks and copies one sequence and its site. Free it with `reservoir_drop_Study`. Threads may share it. |
 | `reservoir_fill_yield_table` | Fills your array with a row for each storage, and a column for each target. |
 | `reservoir_fill_trace` | Fills your array with each month's balance, for one storage and one draw. |
+| `reservoir_count_water_years` | Says how many water years the record has, including any part-years. |
+| `reservoir_fill_water_years` | Fills your array with each water year's totals, from the same run as the trace. |
 | `reservoir_Refusal_message` | Says why a call was refused. Free the text with `reservoir_drop_Text`. |
 
-dist/c/reservoir.h describes each field, and hosts/c/plan.c uses all four calls.
+dist/c/reservoir.h describes each field, and hosts/c/plan.c uses all six calls.
+
+Build the inputs and targets with initializers, as above, so that any field you leave out is zero.
+That means no named month, a target that counts months, and no limit. To set them:
+```c
+inputs.water_year_start = (reservoir_IntOrNone){.is_some = true, .value = 11};
+reservoir_Reliability one_in_fifty = {
+  .met = 49, .out_of = 50, .counts_years = true, .limit = {.is_some = true, .value = 20000000}};
+```
 
 ## The model
 Volumes are whole cubic metres, areas are square metres, and evaporation is millimetres a month.
@@ -94,14 +119,35 @@ marked as not refilled, and the part at the start begins with the record's first
 For a short outlook from today's storage, set `is_run_once` in the inputs. The record is then run
 once from the initial volume, and may have any length.
 
+### Water years and limits
+A *water year* begins in the calendar month that you name, or else in the record's first month. It's
+short if any of its months is, and its *shortfall* is its demand less its supply. Years are listed,
+and named, by their first month's index in the record. Where the record's ends cut one:
+- If the record repeats, a run's last months and that same run's first months make one whole year,
+  which is listed last.
+- If it's run once, each *part-year* stands alone, and is treated as a year.
+
+Each target counts months or years, and a table may mix them. A target of 98 out of 100 years allows
+2% of the record's whole water years to be short, rounded down. So a part-year can use up the
+allowance, but never adds to it. Either kind may have a *limit*, which is the greatest shortfall
+that any water year may have. A run meets a target if it keeps both the count and the limit.
+
+Every entry gives the short years in its yield's trace, and the *worst year* there, which has the
+greatest shortfall or is the earliest listed of those that tie. It also says whether one cubic metre
+more would break the count, the limit or both.
+
 ### What can flatter a yield
 The figures are cubic metres a year, for the sample's largest dam unless they say otherwise. Its
 yield at 100% is 226 million.
 - **One run spends the initial storage,** and may end with the reservoir empty. The years 2015 to
   2017 give 271 million that way, from an inflow of 159 million. When they repeat, they give 138.
-- **A target counts months,** and not years or how short a month is. So 98% isn't a "1 in 50 years"
-  assurance. At 90% the yield is 348 million, but 5 of the 15 years are short, and the worst
-  delivers 98 million. A month with no demand counts as met.
+- **A target counts months unless you ask for years,** and only a limit bounds how short they are.
+  So 98% of months isn't a "1 in 50 years" assurance. At 90% the yield is 348 million, but 5 of the
+  15 years are short, and the worst delivers 98 million. A month with no demand counts as met.
+- **A limit is for each water year, and not for any twelve months.** A shortage that crosses from
+  one year into the next may lack the limit in both. At 90% with a limit of 20 million, years from
+  April give 237 million that way, and years from any other month give 234. A part-year gets the
+  whole limit, however few months it has.
 - **A pool below the outlet needn't refill.** Storage can't go below zero, so what the pool loses
   while the reservoir is empty is forgotten. That matters if it stands empty through dry months.
 - **Only a negative inflow means "no reading".** A marker of 99999999 in place of July 2017 is taken
@@ -117,7 +163,11 @@ yield at 100% is 226 million.
 ### Speed
 One entry of a table takes about 0.2 s on a record of 10,000 years, or 0.1 s if it's run once. A
 storage of 10^15 that's very slow to settle took up to 0.5 s. The time grows in step with the
-record. Nine entries on 100,000 years took 15 s, or 8 s when run once, and 115 MB.
+record. Nine entries on 100,000 years took 13 s, or 8 s when run once, and 111 MB.
+
+Years and limits usually add nothing to that. But a strict one can bring a large storage's yield
+down to where it's slow to settle, and the entry then takes about as long as one at 100%. That was
+up to 2.4 times as long as the same entry by months, with no limit.
 
 ## What's proved
 For every input, and both kinds of record:
@@ -129,15 +179,20 @@ For every input, and both kinds of record:
   starting storage, rounded up, and no more than the water that's there. It's cut only if the table
   has a shelf that's shallower than that depth, and then just enough that a fuller reservoir isn't
   left with less. src/loss_rule.stet states the rule.
-- Every yield meets its target in every run, however often the record repeats. Each larger draw, up
-  to the limit of 10^15, misses it in some run. The yield's trace has the number of short months
-  that the table gives.
+- Every yield meets its whole target, both the count and any limit, in every run, however often the
+  record repeats. Each larger draw, up to 10^15, misses it in some run.
+- At a yield with a limit, no water year lacks more than that, in any run or across the join of two
+  runs. src/limit_rule.stet states the rule.
+- The yield's trace has the short months, short years and worst year that the table gives. An entry
+  is stopped by the count, or by the limit, just when one cubic metre more breaks that in some run.
+- Every month is in exactly one water year, and the years follow the calendar from your month. Each
+  year's figures are the totals of its months in the trace, and together they add up to the trace's.
 - If the record repeats, a yield with no short month is no more than the mean yearly inflow.
 - Every entry's drought is in the trace that you get by drawing one cubic metre more than the yield.
   No drought there has more unmet demand, and no earlier one has as much. Its three months are in
   order, and each is an index into your record.
 - Any twelve months in a row with no shortage deliver at least the draw, and less than 12 cubic
-  metres more.
+  metres more. So does a whole water year, even if it's made of a run's last and first months.
 - A record is refused if a month inside it is missing, repeated, out of order or has a negative
   inflow. One that repeats is also refused unless it's whole years.
 - Inputs within the limits in NOTES.md are accepted, unless a target is so low that even a draw of
@@ -155,15 +210,17 @@ NOTES.md is only tested.
 ## What's only tested
 - The words of each refusal's message.
 - How long a call takes. On 10,000 ordinary years, a table that repeats has to take at most three
-  times as long as one that's run once.
-- The calls from C. Yields, droughts and evaporation on 10,000 years are checked by sums done in C,
-  and several threads share a study.
+  times as long as one that's run once. Three targets with years or limits each have to take at most
+  twice as long as by months alone, for an ordinary storage and for one that's slow to settle.
+- The calls from C. Yields, droughts, water years and evaporation on 10,000 years are checked by
+  sums done in C, and several threads share a study.
 - The sample program. Its table is compared with one that it printed earlier, and it has to refuse
-  a file that it can't read in full. It accepts one byte-order mark, at the very start.
+  a file that it can't read in full. It accepts one byte-order mark, at the very start. Its options
+  are tried on the sample, and its trace by year is compared with its months added up.
 
-A claim can be misstated, so the tests also compare traces, yields and droughts with a plain
-version, which goes through the runs one by one. It tries every draw on reservoirs of up to 30 cubic
-metres, and replays the yield and one unit more on those of up to 10^10.
+A claim can be misstated, so the tests also compare traces, water years, yields and droughts with a
+plain version, which goes through the runs one by one. It tries every draw on reservoirs of up to 30
+cubic metres, and replays the yield and one unit more on those of up to 10^10.
 
 Your program has to pass true pointers and sizes, and only studies and refusals that the library
 made. Running out of memory aborts it, unless the call is made inside `reservoir_TRY`, which
