@@ -1,7 +1,13 @@
 # Notes
 
 ## Open questions about the spec
-None.
+- **May a rounded yield be more than the reservoir can supply?** The ticket for round numbers asks
+  for the *nearest* multiple of the step. But SPEC.md and rule 3 say that every reported yield meets
+  its target, and by rule 4 nothing above the exact yield does. The sample's smallest dam yields
+  157,570,710 at 98 out of 100. Its nearest multiple of 5,000,000 is 160,000,000, which has 4 short
+  months where 3 are allowed. So rule 3 is kept: where the nearest multiple is the higher one, the
+  lower is given, here 155,000,000. That is, **a yield is always rounded down.** To have the nearest,
+  the owner would have to exempt the published figure from that rule.
 
 ## Rules that must always hold
 Each holds for a record that repeats, and for one that's run once.
@@ -10,18 +16,21 @@ Each holds for a record that repeats, and for one that's run once.
    evaporation, spill and ending storage exactly, and the next month starts where this one ended.
 2. Storage never goes below zero or above capacity.
 3. A yield that we're given meets its whole target, both the count and any limit, when we replay it.
-   Unless we ask for one run, it meets it in every run, however often the record repeats.
-4. No larger draw would have met that target.
+   Unless we ask for one run, it meets it in every run, however often the record repeats. That goes
+   for a rounded yield too.
+4. No draw larger than the exact yield would have met that target.
 5. A whole year with no shortage delivers at least the water that was promised.
 6. A sequence with a missing month is refused.
 7. A bad number is refused with a reason. It never stops our program, or half fills a table.
 8. A refusal names something that's really wrong, at the first bad entry of that array.
 9. Evaporation comes from the depths and the area table that we gave.
-10. A yield's drought is the worst one at one unit more, and its months are inside our record.
+10. An exact yield's drought is the worst one at one unit more, and its months are inside our record.
 11. A trace is a run that really happens from our initial volume, and no run begins lower.
 12. At a yield with a limit, no water year lacks more than that, in any run or across the join of
     two runs.
 13. Every month is in exactly one water year, and the years' figures add up to the trace's exactly.
+14. A rounded yield is a multiple of its step, and is less than one step from the exact yield.
+15. A step changes nothing else in its entry, and nothing in any other entry.
 
 ## Other rules
 - A negative inflow is taken for a missing reading, such as -9999, and is refused. So is a negative
@@ -38,7 +47,9 @@ Each holds for a record that repeats, and for one that's run once.
 - A target's allowance of short months or years rounds down, and a target of 0 is refused. Only
   whole water years earn an allowance, so a record with none allows no short year.
 - A limit is from 0 to 10^15, and a limit of 0 allows no shortage. A part-year gets the whole limit.
-  One out of range is refused as a bad target, whose one message names both of a target's rules.
+- A step is from 1 to 10^15. A step of 0 is refused, and isn't taken for having none.
+- A limit or a step that's out of range is refused as a bad target, whose one message names all of a
+  target's rules.
 - If a target is so low that even a draw of 10^15 meets it, the whole table is refused, and the
   refusal names that entry. That happens when every month with a demand is allowed to be short, and
   there's no limit that such a draw breaks.
