@@ -30,7 +30,7 @@ pub type Refusal =
   // This storage's initial volume isn't from 0 to its capacity.
   | bad_initial(Int)
   // This reliability target doesn't have 0 < met <= out_of, or has a limit that isn't from 0 to
-  // max_volume.
+  // max_volume, or a step that isn't from 1 to max_volume.
   | bad_target(Int)
   // This entry of the yield table has no largest draw, since even max_volume meets its target.
   | unbounded_yield(Int)
@@ -62,6 +62,7 @@ export fn Refusal.message(self) -> Text {
     :bad_initial(at) => "storages[{at}] has an initial volume that isn't from 0 to its capacity"
     :bad_target(at) =>
       "targets[{at}] doesn't have 0 < met <= out_of, or its limit isn't from 0 to {max_volume}"
+        + ", or its step isn't from 1 to {max_volume}"
     :unbounded_yield(at) => "table[{at}] has a target that even a draw of {max_volume} meets"
     :bad_draw => "the draw isn't from 0 to {max_volume}"
     :wrong_size => "the array to fill doesn't have exactly one entry for each result"

@@ -15,6 +15,7 @@ test "a refusal with an index names the caller's array, and the entry in it" {
     == "storages[8] has an initial volume that isn't from 0 to its capacity"
   expect Refusal.bad_target(9).message()
     == "targets[9] doesn't have 0 < met <= out_of, or its limit isn't from 0 to 1000000000000000"
+      + ", or its step isn't from 1 to 1000000000000000"
   expect Refusal.unbounded_yield(10).message()
     == "table[10] has a target that even a draw of 1000000000000000 meets"
 }

@@ -1,4 +1,4 @@
-// Turns a reliability target into the shortages that a run may have.
+// Turns a reliability target into the shortages that a run may have, and rounds its yield.
 
 import ./tally { Tally }
 import ./units { Volume, max_volume }
@@ -15,17 +15,31 @@ pub data Reliability {
   // The greatest shortfall that any water year may have, from 0 to max_volume. If there's none,
   // only the count matters.
   limit: Int? = none,
+  // The yield is also given rounded down to a multiple of this, which is from 1 to max_volume.
+  step: Int? = none,
 }
 
 pub fn Reliability.is_valid(self) -> Bool {
   claim result == @is_in_range()
 
   if @limit is some(limit) and not 0 <= limit <= max_volume { return false }
+  if @step is some(step) and not 1 <= step <= max_volume { return false }
   0 < @met <= @out_of
 }
 
 pub spec fn Reliability.is_in_range(self) -> Bool {
-  0 < @met <= @out_of and if @limit is some(limit) { 0 <= limit <= max_volume } else { true }
+  0 < @met <= @out_of
+    and (if @limit is some(limit) { 0 <= limit <= max_volume })
+    and (if @step is some(step) { 1 <= step <= max_volume })
+}
+
+// This rounds down even if the multiple above is nearer, since any draw above a yield misses its
+// target.
+pub fn Reliability.round(self, draw: Volume) -> Volume {
+  require @is_valid()
+
+  step = @step else return draw
+  draw - draw % step
 }
 
 pub spec fn Reliability.is_met(self, short: Int, periods: Int) -> Bool {

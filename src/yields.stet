@@ -29,6 +29,9 @@ pub data Yield {
   // aren't one variant, since C passes in a table that's uninitialized, and a tag would be tested.
   is_stopped_by_count: Bool,
   is_stopped_by_limit: Bool,
+  // The figure to publish: `draw` rounded down to a multiple of the target's step, so that it meets
+  // the target too. With no step, it's `draw`. The other fields all describe `draw`.
+  rounded_draw: Int,
 }
 
 // Whether one run has few enough short months, or years, for the target.
@@ -138,6 +141,7 @@ pub fn find_yield(study: Study, dam: Dam, target: Reliability) -> Yield? {
     worst_year: tally.worst_year,
     is_stopped_by_count: not allowed.admits_count(too_much),
     is_stopped_by_limit: not allowed.admits_shortfall(too_much),
+    rounded_draw: target.round(best),
   }
 }
 

@@ -69,6 +69,7 @@ pub const blank_yield = Yield {
   worst_year: none,
   is_stopped_by_count: false,
   is_stopped_by_limit: false,
+  rounded_draw: -1,
 }
 
 pub const blank_year = WaterYear {

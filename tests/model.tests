@@ -298,7 +298,7 @@ fn expect_plain_search(site: Site, storage: Storage, target: Reliability) {
   }
 
   found = site.yields([storage], [target])[0]
-  expect found.draw == draw
+  expect found.draw == draw and found.rounded_draw == draw
   expect found.short_months == short_months(site.trace(storage, draw))
 
   at_yield = plain_runs(site, losses, storage, draw)
@@ -365,4 +365,32 @@ test "years and limits match the plain version, where storage is slow to settle"
   target = Reliability { met: 1 + rng.below(4), out_of: 4, counts_years: true }
   targets = [target, random_limited(edit rng, 100)]
   expect_plain_table(site, [random_storage(edit rng, largest)], targets)
+}
+
+test "a rounded yield is the nearest multiple that meets the target, and all else stays" (
+  seed: Int,
+) {
+  var rng = random.new(seed)
+  site = of_each_kind(random_site(edit rng, small))
+  storages = List.filled_by(2, _ => random_storage(edit rng, small))
+  plain = List.filled_by(3, _ => random_limited(edit rng, small))
+  targets = plain.map(target => {
+    step: Int? = if rng.below(4) == 0 { none } else { 1 + rng.below(100) }
+    Reliability { ..target, step }
+  })
+
+  (losses, exact) = (plain_losses(site), site.yields(storages, plain))
+  for at, found in site.yields(storages, targets) {
+    (storage, target) = (storages[at / targets.size], targets[at % targets.size])
+    expect Yield { ..found, rounded_draw: found.draw } == exact[at]
+
+    // A tie goes to the first, which is the lower.
+    step = target.step else 1
+    nearest = List
+      .filled_by(found.draw / step + 2, times => times * step)
+      .sorted_by(multiple => (multiple - found.draw).abs())
+      .first_where(multiple => is_met(target, site, plain_runs(site, losses, storage, multiple)))
+    expect nearest == found.rounded_draw
+    expect_limit_across_joins(target, site, plain_runs(site, losses, storage, found.rounded_draw))
+  }
 }
