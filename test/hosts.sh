@@ -162,3 +162,40 @@ done
 
 expect_refusal usage --water-year
 expect_refusal usage hosts/c/sample.csv --years
+
+# With a step, the exact yield is followed by the rounded one, and then by the other columns.
+test "$(entry 100/100 --round 1000000)" = "226273127 226000000 0 from 2014-11, dry"
+test "$(entry 100/100 --round 1000 | cut -d' ' -f1,2)" = "226273127 226273000"
+test "$(entry 100/100 --round 1 | cut -d' ' -f1,2)" = "226273127 226273127"
+test "$(entry 100/100 --round 1000000000000000 | cut -d' ' -f1,2)" = "226273127 0"
+
+for options in "--round 500000 $limited" "$limited --round 500000"; do
+  dist/plan $options hosts/c/sample.csv > dist/yields.txt
+  grep -qF "yield/year     rounded  short  short years  worst year" dist/yields.txt
+  grep -qE "^480000000 +90/100 +233745537 +233500000 +2 +1 +2017-11 +20000000 +limit " dist/yields.txt
+done
+
+# It adds one column, and none about years.
+dist/plan --round 5000000 hosts/c/sample.csv > dist/rounded.txt
+cut -c1-30,43- dist/rounded.txt | diff test/sample-yields.txt -
+test "$(awk '{ print $4 }' dist/rounded.txt | paste -sd' ')" = "rounded \
+135000000 155000000 230000000 175000000 190000000 285000000 225000000 245000000 345000000"
+
+# Each rounded yield meets its target when it's replayed. Three of the nearest multiples wouldn't.
+sed 1d dist/rounded.txt | while read -r capacity target _ rounded _; do
+  dist/plan hosts/c/sample.csv "$capacity" "$rounded" > dist/months.csv
+  awk -F, -v met="${target%/100}" '
+    NR > 1 { supplied += $5 == $4 }
+    END { exit !(NR == 181 && supplied * 100 >= met * 180) }' dist/months.csv
+done
+
+for step in 0 -1 1000000000000001; do
+  expect_refusal "its step isn't from 1 to" --round $step hosts/c/sample.csv
+done
+
+for options in --round "--round 1e6" "--round 5 --round 5"; do
+  expect_refusal usage $options hosts/c/sample.csv
+done
+
+expect_refusal "a trace has no yield" --round 5 hosts/c/sample.csv 480000000 1
+expect_refusal "a trace has no yield" --years --round 5 hosts/c/sample.csv 480000000 1

@@ -7,6 +7,7 @@
 //   --water-year M    begins each water year in month M, where January is 1
 //   --years           makes the targets count water years, and prints a trace by water year
 //   --limit N         lets no water year lack more than N cubic metres, and is only for a table
+//   --round N         adds each yield rounded down to a multiple of N, and is only for a table
 //
 // The record has a heading, and then a line of year,month,inflow for each month.
 #include <errno.h>
@@ -20,7 +21,8 @@
 
 #define COUNT(array) (sizeof(array) / sizeof *(array))
 #define HEADING "year,month,inflow"
-#define USAGE "plan [--once] [--water-year M] [--years] [--limit N] RECORD.csv [CAPACITY DRAW]"
+#define USAGE \
+  "plan [--once] [--water-year M] [--years] [--limit N] [--round N] RECORD.csv [CAPACITY DRAW]"
 
 // A spreadsheet begins a file with this when it saves it as "CSV UTF-8".
 #define BYTE_ORDER_MARK "\xEF\xBB\xBF"
@@ -45,7 +47,7 @@ static const reservoir_Reliability reliabilities[] = {
 
 typedef struct {
   bool is_run_once, counts_years;
-  reservoir_IntOrNone water_year_start, limit;
+  reservoir_IntOrNone water_year_start, limit, step;
 } Options;
 
 static _Noreturn void stop(const char *what, const char *why) {
@@ -86,6 +88,8 @@ static char **read_options(char **args, Options *options) {
       options->water_year_start = read_value(*++args);
     } else if (!options->limit.is_some && strcmp(*args, "--limit") == 0) {
       options->limit = read_value(*++args);
+    } else if (!options->step.is_some && strcmp(*args, "--round") == 0) {
+      options->step = read_value(*++args);
     } else {
       break;
     }
@@ -160,6 +164,7 @@ static void print_yields(const reservoir_Study *study, reservoir_InflowSlice rec
     targets[at] = reliabilities[at];
     targets[at].counts_years = options.counts_years;
     targets[at].limit = options.limit;
+    targets[at].step = options.step;
   }
 
   reservoir_Yield table[COUNT(storages) * COUNT(targets)];
@@ -171,13 +176,15 @@ static void print_yields(const reservoir_Study *study, reservoir_InflowSlice rec
 
   bool shows_years =
     options.counts_years || options.water_year_start.is_some || options.limit.is_some;
-  printf(" capacity   target  yield/year  short%s  critical drought\n",
+  printf(" capacity   target  yield/year%s  short%s  critical drought\n",
+         options.step.is_some ? "     rounded" : "",
          shows_years ? "  short years  worst year   shortfall  stopped by" : "");
   for (size_t at = 0; at < COUNT(table); at++) {
     reservoir_Reliability target = targets[at % COUNT(targets)];
-    printf("%9" PRId64 "  %3" PRId64 "/%" PRId64 "  %10" PRId64 "  %5" PRId64,
-           storages[at / COUNT(targets)].capacity, target.met, target.out_of, table[at].draw,
-           table[at].short_months);
+    printf("%9" PRId64 "  %3" PRId64 "/%" PRId64 "  %10" PRId64,
+           storages[at / COUNT(targets)].capacity, target.met, target.out_of, table[at].draw);
+    if (options.step.is_some) printf("  %10" PRId64, table[at].rounded_draw);
+    printf("  %5" PRId64, table[at].short_months);
     if (shows_years) print_year_columns(table[at], record);
 
     reservoir_Drought drought = table[at].drought;
@@ -244,6 +251,7 @@ int main(int argc, char **argv) {
     count == 3 && read_number(args[1], '\0', &capacity) && read_number(args[2], '\0', &draw);
   if (count != 1 && !wants_trace) stop("usage", USAGE);
   if (wants_trace && options.limit.is_some) stop("--limit", "a trace has no target to limit");
+  if (wants_trace && options.step.is_some) stop("--round", "a trace has no yield to round");
 
   reservoir_Inputs inputs = {
     .record = read_record(args[0]),
