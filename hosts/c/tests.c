@@ -271,6 +271,7 @@ static void test_each_yield_of_a_long_record_is_the_largest_that_meets_its_targe
     reservoir_Storage storage = storages[at / COUNT(targets)];
     reservoir_Reliability target = targets[at % COUNT(targets)];
     reservoir_Yield yield = sweep.table[at];
+    EXPECT(yield.rounded_draw == yield.draw);
     EXPECT(replay(&study, MONTHS, storage, yield.draw) == yield.short_months);
     EXPECT(meets(target, yield.short_months, MONTHS));
     EXPECT(!meets(target, replay(&study, MONTHS, storage, yield.draw + 1), MONTHS));
@@ -373,6 +374,41 @@ static void test_a_long_record_keeps_its_yearly_targets_and_limits(void) {
     EXPECT(yield.is_stopped_by_limit == !keeps_limit(target, above));
     EXPECT(yield.is_stopped_by_count || yield.is_stopped_by_limit);
   }
+  reservoir_drop_Study(&study);
+}
+
+static void test_a_long_record_keeps_its_targets_at_their_rounded_yields(void) {
+  enum { MONTHS = 12 * 10000 };
+  water_year_start = from_may;
+  reservoir_Study study = sample_study(MONTHS);
+  water_year_start.is_some = false;
+
+  const int64_t steps[COUNT(yearly_or_limited)] = {7, 1000000, 50000000};
+  for (size_t at = 0; at < COUNT(steps); at++) {
+    reservoir_Reliability target = yearly_or_limited[at];
+    target.step = (reservoir_IntOrNone){.is_some = true, .value = steps[at]};
+    reservoir_Yield yield = find_yield(&study, storages[2], target);
+    EXPECT(yield.draw == find_yield(&study, storages[2], yearly_or_limited[at]).draw);
+    EXPECT(yield.rounded_draw == yield.draw / steps[at] * steps[at]);
+
+    Shortages found = replay_years(&study, MONTHS, storages[2], yield.rounded_draw);
+    EXPECT(keeps_count(target, found, MONTHS) && keeps_limit(target, found));
+  }
+  reservoir_drop_Study(&study);
+}
+
+static void test_a_step_of_0_is_not_taken_for_none(void) {
+  reservoir_Study study = sample_study(24);
+  reservoir_Reliability second_is_0[] = {
+    {.met = 1, .out_of = 1, .step = {.is_some = false, .value = 0}},
+    {.met = 1, .out_of = 1, .step = {.is_some = true, .value = 0}},
+  };
+  reservoir_Yield table[] = {{.rounded_draw = -1}, {.rounded_draw = -1}};
+  reservoir_NothingOrRefusal filled = reservoir_fill_yield_table(
+    &study, (reservoir_StorageSlice){storages, 1}, (reservoir_ReliabilitySlice){second_is_0, 2},
+    (reservoir_MutableYieldSlice){table, 2});
+  EXPECT(is_refused(filled, reservoir_Refusal_bad_target) && filled.failed.bad_target == 1);
+  EXPECT(table[0].rounded_draw == -1 && table[1].rounded_draw == -1);
   reservoir_drop_Study(&study);
 }
 
@@ -490,6 +526,8 @@ static void run_tests(void) {
   test_a_refused_table_names_the_storage_and_is_left_alone();
   test_each_yield_of_a_long_record_is_the_largest_that_meets_its_target();
   test_a_long_record_keeps_its_yearly_targets_and_limits();
+  test_a_long_record_keeps_its_targets_at_their_rounded_yields();
+  test_a_step_of_0_is_not_taken_for_none();
   test_threads_may_share_a_study();
 }
 
