@@ -61,7 +61,7 @@ pub spec fn meets(study: Study, dam: Dam, draw: Volume, target: Reliability) -> 
 }
 
 // Whether the entry's draw meets the target, no larger one does, and it says what goes wrong when a
-// cubic metre more is drawn.
+// cubic metre more is drawn. Its rounded draw has to meet the target too.
 pub spec fn is_yield(entry: Yield, study: Study, dam: Dam, target: Reliability) -> Bool {
   0 <= entry.draw < max_volume
     and meets(study, dam, entry.draw, target)
@@ -74,6 +74,23 @@ pub spec fn is_yield(entry: Yield, study: Study, dam: Dam, target: Reliability) 
       study.trace(lowest_run(study, dam, entry.draw + 1), entry.draw + 1),
       dam.capacity,
     )
+    and entry.is_rounded_to(target.step)
+    and can_promise(study, dam, entry.rounded_draw, target)
+}
+
+// Whether the rounded yield is a multiple of the step and less than one step from the exact yield,
+// or is the exact yield if there's no step.
+spec fn Yield.is_rounded_to(self, step: Int?) -> Bool {
+  size = step else return @rounded_draw == @draw
+  size > 0 and @rounded_draw % size == 0 and @draw - size < @rounded_draw <= @draw
+}
+
+// Whether a draw can be published. However it was rounded, it mustn't promise water that isn't
+// there.
+spec fn can_promise(study: Study, dam: Dam, draw: Int, target: Reliability) -> Bool {
+  0 <= draw <= max_volume
+    and meets(study, dam, draw, target)
+    and (if target.limit is some(limit) { no_year_lacks_more(study, dam, draw, limit) })
 }
 
 // Whether the entry has this run's short months, short years and worst year.
@@ -128,6 +145,9 @@ pub fn find_yield(study: Study, dam: Dam, target: Reliability) -> Yield? {
     if allowed.limit is some(most) { lowest_run_bounds_every_year(study, dam, best, most) }
   }
 
+  rounded = target.round(best)
+  proof less_can_be_promised(study, dam, rounded, best, target)
+
   // The search gave up on this draw at its first fault, which needn't have been its only one.
   lowest = find_lowest_run(study, dam, best + 1)
   too_much = run(study, lowest, best + 1).tally
@@ -141,7 +161,7 @@ pub fn find_yield(study: Study, dam: Dam, target: Reliability) -> Yield? {
     worst_year: tally.worst_year,
     is_stopped_by_count: not allowed.admits_count(too_much),
     is_stopped_by_limit: not allowed.admits_shortfall(too_much),
-    rounded_draw: target.round(best),
+    rounded_draw: rounded,
   }
 }
 

@@ -4,7 +4,7 @@ import ../balance { Balance }
 import ../limit_rule { lowest_run_bounds_every_year }
 import ../runs {
   lowest_run_holds, lowest_run_is_lowest, counted_shortages, is_within, no_shortage_is_within,
-  more_water_stays_within, sustains, trace_shows_shortages,
+  more_water_stays_within, sustains, trace_shows_shortages, drawing_more_never_helps,
 }
 import ../study { full_years_deliver_the_draw }
 import ../tally { worst_year_is_short }
@@ -31,6 +31,24 @@ proof fn lowest_run_decides(study: Study, dam: Dam, draw: Volume, target: Reliab
     spec higher = run_after(study, dam, draw, runs.count)
     more_water_stays_within(study, lowest, higher, draw, draw, allowed)
   }
+}
+
+// Rounding down is safe, since every draw below one that meets a target meets it too.
+proof fn less_can_be_promised(
+  study: Study,
+  dam: Dam,
+  less: Volume,
+  more: Volume,
+  target: Reliability,
+) {
+  require target.is_valid(), less <= more, meets(study, dam, more, target)
+  claim can_promise(study, dam, less, target)
+
+  spec allowed = target.allowance(study.years)
+  lowest_run_decides(study, dam, more, target)
+  drawing_more_never_helps(study, dam, less, more, allowed)
+  lowest_run_decides(study, dam, less, target)
+  if allowed.limit is some(most) { lowest_run_bounds_every_year(study, dam, less, most) }
 }
 
 // A record that repeats can't keep up a draw that's more than its inflow.
