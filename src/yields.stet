@@ -1,6 +1,6 @@
 // Finds the yield of each storage at each reliability target.
 
-part proofs/yields
+part proofs/yields, proofs/steps
 
 import ./balance { blank_balance }
 import ./drought { Drought, worst_drought }
