@@ -253,6 +253,7 @@ pub fn tabulate(study: Study, storages: [Storage], targets: [Reliability]) -> Li
 
   var table = List<Yield>()
   for s, dam in dams {
+    // The rows so far are the table for their storages.
     invariant is_table(table, study, storages[..s], targets)
 
     var row = List<Yield>()

@@ -48,6 +48,8 @@ proof fn year_is_bounded(
   spec last = years.count - 1
   spec opening = years.first_month(0)
   spec year = (first - years.origin).floor_div(12)
+
+  // This is one of the run's listed years, or the one before them.
   prove first == years.origin + 12 * year and -1 <= year <= last
 
   if year < 0 {
