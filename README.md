@@ -35,6 +35,14 @@ These are two rows from `--years --water-year 11 --limit 20000000`, without thei
 480000000   98/100   226273127      0            0        none           -       count
 480000000   90/100   233745537      2            1     2017-11    20000000       limit
 ```
+`--round N` puts a step of N cubic metres on every target, and adds a column with each yield rounded
+down to a multiple of it. It goes anywhere among the other options, and is refused with a trace.
+These rows are from `--round 5000000`.
+```text
+ capacity   target  yield/year     rounded  short  critical drought
+480000000  100/100   226273127   225000000      0  from 2014-11, dry 2018-04, full 2020-09
+480000000   90/100   347735370   345000000     18  from 2009-10, dry 2012-04, full 2021-09
+```
 To ship the library, build it with `release` in place of `build`.
 
 ## Calling it
@@ -82,11 +90,12 @@ int main(void) {
 dist/c/reservoir.h describes each field, and hosts/c/plan.c uses all six calls.
 
 Build the inputs and targets with initializers, as above, so that any field you leave out is zero.
-That means no named month, a target that counts months, and no limit. To set them:
+That means no named month, a target that counts months, no limit and no step. To set them:
 ```c
 inputs.water_year_start = (reservoir_IntOrNone){.is_some = true, .value = 11};
 reservoir_Reliability one_in_fifty = {
   .met = 49, .out_of = 50, .counts_years = true, .limit = {.is_some = true, .value = 20000000}};
+one_in_fifty.step = (reservoir_IntOrNone){.is_some = true, .value = 1000000};
 ```
 
 ## The model
@@ -136,6 +145,14 @@ Every entry gives the short years in its yield's trace, and the *worst year* the
 greatest shortfall or is the earliest listed of those that tie. It also says whether one cubic metre
 more would break the count, the limit or both.
 
+### Round numbers
+Each target may have a *step*, from 1 to 10^15 cubic metres a year. An entry's `rounded_draw` is the
+figure to publish: its yield **rounded down** to a multiple of the step, which may be 0. With no
+step, it's the exact yield. It's never rounded up, even if that multiple is nearer, because any draw
+above the exact yield misses the target. NOTES.md has an open question about that.
+
+The rest of the entry describes the exact yield, which is what "yield" alone means on this page.
+
 ### What can flatter a yield
 The figures are cubic metres a year, for the sample's largest dam unless they say otherwise. Its
 yield at 100% is 226 million.
@@ -183,6 +200,11 @@ For every input, and both kinds of record:
   record repeats. Each larger draw, up to 10^15, misses it in some run.
 - At a yield with a limit, no water year lacks more than that, in any run or across the join of two
   runs. src/limit_rule.stet states the rule.
+- A rounded yield is a multiple of its step, no more than the exact yield and less than one step
+  below it. With no step, it's the exact yield. It meets the whole target in every run too, and
+  keeps any limit across the join of two runs.
+- A step changes nothing else in its entry, and nothing in another target's entries. One that's in
+  range never gets a table refused. src/proofs/steps.stet states the rule.
 - The yield's trace has the short months, short years and worst year that the table gives. An entry
   is stopped by the count, or by the limit, just when one cubic metre more breaks that in some run.
 - Every month is in exactly one water year, and the years follow the calendar from your month. Each
@@ -212,15 +234,17 @@ NOTES.md is only tested.
 - How long a call takes. On 10,000 ordinary years, a table that repeats has to take at most three
   times as long as one that's run once. Three targets with years or limits each have to take at most
   twice as long as by months alone, for an ordinary storage and for one that's slow to settle.
-- The calls from C. Yields, droughts, water years and evaporation on 10,000 years are checked by
-  sums done in C, and several threads share a study.
+- The calls from C. Yields, rounded yields, droughts, water years and evaporation on 10,000 years
+  are checked by sums done in C, and several threads share a study.
 - The sample program. Its table is compared with one that it printed earlier, and it has to refuse
   a file that it can't read in full. It accepts one byte-order mark, at the very start. Its options
-  are tried on the sample, and its trace by year is compared with its months added up.
+  are tried on the sample, and its trace by year is compared with its months added up. Its rounded
+  yields at one step are replayed against their targets.
 
 A claim can be misstated, so the tests also compare traces, water years, yields and droughts with a
 plain version, which goes through the runs one by one. It tries every draw on reservoirs of up to 30
-cubic metres, and replays the yield and one unit more on those of up to 10^10.
+cubic metres, and replays the yield and one unit more on those of up to 10^10. On the small ones, it
+also finds each rounded yield, as the nearest multiple that meets the target.
 
 Your program has to pass true pointers and sizes, and only studies and refusals that the library
 made. Running out of memory aborts it, unless the call is made inside `reservoir_TRY`, which
