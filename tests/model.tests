@@ -367,9 +367,7 @@ test "years and limits match the plain version, where storage is slow to settle"
   expect_plain_table(site, [random_storage(edit rng, largest)], targets)
 }
 
-test "a rounded yield is the nearest multiple that meets the target, and all else stays" (
-  seed: Int,
-) {
+test "rounded yields match the plain version, and steps change nothing else" (seed: Int) {
   var rng = random.new(seed)
   site = of_each_kind(random_site(edit rng, small))
   storages = List.filled_by(2, _ => random_storage(edit rng, small))
@@ -379,12 +377,20 @@ test "a rounded yield is the nearest multiple that meets the target, and all els
     Reliability { ..target, step }
   })
 
-  (losses, exact) = (plain_losses(site), site.yields(storages, plain))
+  // If no month has a demand, every draw meets every target.
+  losses = plain_losses(site)
+  if plain_trace(site, losses, storages[0], 1).all(month => month.demand == 0) {
+    expect site.yields(storages, plain) fails :unbounded_yield(0)
+    expect site.yields(storages, targets) fails :unbounded_yield(0)
+    return
+  }
+
+  exact = site.yields(storages, plain)
   for at, found in site.yields(storages, targets) {
     (storage, target) = (storages[at / targets.size], targets[at % targets.size])
     expect Yield { ..found, rounded_draw: found.draw } == exact[at]
 
-    // A tie goes to the first, which is the lower.
+    // This takes the nearest multiple that meets the target, or the lower of two that tie.
     step = target.step else 1
     nearest = List
       .filled_by(found.draw / step + 2, times => times * step)

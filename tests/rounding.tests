@@ -55,6 +55,11 @@ test "the smallest and largest yields are rounded" {
     == [0, 0, 0, max_volume - 4, max_volume - 1000, 0]
 }
 
+test "a record in which no month has a demand has no yield to round" {
+  site = Site { inflows: [1], shares: [0, 1, 1, 1, 1, 1, 1, 1, 1, 1, 1, 1] }
+  expect site.yields([full(0)], [one_in_two(10)]) fails :unbounded_yield(0)
+}
+
 test "the first bad step is refused as a bad target, and the table is left alone" {
   step = each(0, -1, max_volume + 1, Int.min_value(), Int.max_value())
   (study, targets) = (river.study(), [one_in_two(10), one_in_two(step), one_in_two(-1)])
