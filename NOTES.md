@@ -6,8 +6,8 @@
   its target, and by rule 4 nothing above the exact yield does. The sample's smallest dam yields
   157,570,710 at 98 out of 100. Its nearest multiple of 5,000,000 is 160,000,000, which has 4 short
   months where 3 are allowed. So rule 3 is kept: where the nearest multiple is the higher one, the
-  lower is given, here 155,000,000. That is, **a yield is always rounded down.** To have the nearest,
-  the owner would have to exempt the published figure from that rule.
+  lower is given, here 155,000,000. That is, **a yield is always rounded down.** To have the
+  nearest, the owner would have to exempt the published figure from that rule.
 
 ## Rules that must always hold
 Each holds for a record that repeats, and for one that's run once.
@@ -24,7 +24,8 @@ Each holds for a record that repeats, and for one that's run once.
 7. A bad number is refused with a reason. It never stops our program, or half fills a table.
 8. A refusal names something that's really wrong, at the first bad entry of that array.
 9. Evaporation comes from the depths and the area table that we gave.
-10. An exact yield's drought is the worst one at one unit more, and its months are inside our record.
+10. An exact yield's drought is the worst one at one unit more, and its months are inside our
+    record.
 11. A trace is a run that really happens from our initial volume, and no run begins lower.
 12. At a yield with a limit, no water year lacks more than that, in any run or across the join of
     two runs.
