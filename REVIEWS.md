@@ -1,0 +1,48 @@
+# Reviews
+
+## 2027-01-09, at d683077
+**No bug was found.**
+
+### What was tried
+- About 100,000 random studies, called from C and compared with a model written for this review.
+  Every trace, water year and entry agreed, and each yield, rounded yield and one unit more was
+  replayed run by run. They had ties, empty dams, shelves, part-years, limits, steps and volumes up
+  to 10^15. About 2% more took over 60 runs to settle, and weren't compared.
+- The sample begun in each of its 180 months, which changed no yield. Numbers out of range, up to
+  both ends of 64 bits, were refused. So were an empty record and an empty area table.
+- Size. One entry on 10,000 years took 0.06 to 0.7 s, or 4 s with a million rows of areas. Nine on
+  100,000 years took 13 s, and 20,000 on 100 years took 34 s.
+- The planner, with files that were cut short, doubled, linked, piped or empty, with its own output,
+  and with a spreadsheet's number formats. Repeated options and a full disk were reported.
+- Not tried: threads, and a build made by `stet release`.
+
+### For the owner to decide
+README.md or NOTES.md names each of these, so none is a bug. But each could mislead a planner, and
+no answer warns of it. Figures are for the sample's largest dam at 100/100, unless they say not.
+
+1. **A record that ends in its worst drought can name the wrong years.** Cut off after 2017, the
+   sample's critical drought is "from 2009-01, dry 2009-04, full 2013-07". But 2009 is a wet year.
+   The dam starts it 16% full because of 2015 to 2017, which the entry never mentions. The yield of
+   226,844,410 is right. Should a drought that crosses the record's end be given as one?
+2. **A file that's cut short is accepted.** Losing the years after 2016 raises the yield from
+   226,273,127 to 292,081,855. A cut inside the last number is missed too, so 7716000 is read as
+   771. Should callers say which month their record ends in?
+3. **A positive marker for "no reading" is taken for water.** 99999999 for July 2017 gives
+   247,920,880. Should callers be able to name their marker?
+4. **Evaporation can be left out.** Take an empty dam with 1 km² of pool that loses 100 mm a month,
+   and with all its demand and 1,200,000 of inflow in December. The pool would lose all of that in a
+   year, but the yield is 1,100,000. And a dam with no area when empty loses nothing in a month that
+   it starts empty, even if 10,000,000 flows in.
+5. **90/100 counts months unless years are asked for.** At that yield, 347,735,370, 5 of the 15
+   years are short, and 2017 delivers 97,937,184. The planner's plain table shows neither figure.
+6. **A limit doesn't bound one shortage.** With `--water-year 4 --limit 20000000`, the yield at
+   90/100 is 236,911,857, and March and April 2018 together lack 28,501,949.
+7. **One run spends the storage.** With `--once`, 2015 to 2017 give 270,796,871, and they give
+   137,853,214 when they repeat. The planner's table doesn't say which was asked for.
+8. **Yields are rounded down, and the ticket asks for the nearest multiple.** That's the open
+   question in NOTES.md. The smallest dam's nearest figure at 98/100 with a step of 5,000,000 is
+   160,000,000, which does have 4 short months where 3 are allowed. So the ticket and SPEC.md can't
+   both be kept.
+
+NOTES.md says that the planner skips blank lines, but it refuses one that's before the heading or
+that holds a space. That gives no wrong answer.
