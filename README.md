@@ -187,50 +187,57 @@ down to where it's slow to settle, and the entry then takes about as long as one
 up to 2.4 times as long as the same entry by months, with no limit.
 
 ## What's proved
-For every input, and both kinds of record:
-- A trace is a run that really happens from your initial volume, and no run begins lower. If the
-  record repeats, the trace ends with at least the storage that it began with.
-- Every month of a trace balances exactly, and starts where the last one ended. Storage stays
-  between zero and capacity. Only an empty reservoir is short, and only a full one spills.
-- A month's evaporation is your depth for that calendar month times your table's area at the
-  starting storage, rounded up, and no more than the water that's there. It's cut only if the table
-  has a shelf that's shallower than that depth, and then just enough that a fuller reservoir isn't
-  left with less. src/loss_rule.stet states the rule.
-- Every yield meets its whole target, both the count and any limit, in every run, however often the
-  record repeats. Each larger draw, up to 10^15, misses it in some run.
-- At a yield with a limit, no water year lacks more than that, in any run or across the join of two
-  runs. src/limit_rule.stet states the rule.
-- A rounded yield is a multiple of its step, no more than the exact yield and less than one step
-  below it. With no step, it's the exact yield. It meets the whole target in every run too, and
-  keeps any limit across the join of two runs.
-- A step changes nothing else in its entry, and nothing in another target's entries. One that's in
-  range never gets a table refused. src/proofs/steps.stet states the rule.
-- The yield's trace has the short months, short years and worst year that the table gives. An entry
-  is stopped by the count, or by the limit, just when one cubic metre more breaks that in some run.
+These hold for every input, whether the record repeats or is run once.
+
+**Traces**
+- Every month balances exactly, and starts where the last one ended. Storage stays between zero and
+  capacity. A month is short only if it ends empty, and spills only if it ends full.
+- A trace is the lowest of the runs that follow from your initial volume, so it may start below that
+  volume. If the record repeats, the trace ends with at least the storage that it began with.
+- A month's evaporation is its depth times the area at its starting storage, rounded up, and no more
+  than the water that's there. The one exception is a shelf in your area table that's shallower than
+  that depth. There the loss is cut, just enough that a fuller reservoir isn't left with less than
+  an emptier one (src/loss_rule.stet).
 - Every month is in exactly one water year, and the years follow the calendar from your month. Each
-  year's figures are the totals of its months in the trace, and together they add up to the trace's.
+  year's figures are the totals of its months, and together they add up to the trace's.
+- A whole water year with no shortage delivers at least the draw, and less than 12 cubic metres
+  more. So do any twelve months in a row with no shortage.
+
+**Yields**
+- A yield meets its target, both the count and any limit, in every run. Each larger draw, up to
+  10^15, misses it in some run.
+- At a yield with a limit, no water year lacks more than that, even one that begins in one run and
+  ends in the next (src/limit_rule.stet).
+- A rounded yield is the exact yield rounded down to a multiple of the step, or just the exact yield
+  if there's no step. It too meets the target in every run, and keeps any limit in every water year.
+- A step changes only its own target's rounded yields. One that's in range never gets a table
+  refused (src/proofs/steps.stet).
 - If the record repeats, a yield with no short month is no more than the mean yearly inflow.
-- Every entry's drought is in the trace that you get by drawing one cubic metre more than the yield.
-  No drought there has more unmet demand, and no earlier one has as much. Its three months are in
-  order, and each is an index into your record.
-- Any twelve months in a row with no shortage deliver at least the draw, and less than 12 cubic
-  metres more. So does a whole water year, even if it's made of a run's last and first months.
+- An entry's short months, short years and worst year are those of its yield's trace. It rightly
+  says whether one cubic metre more would break the count, the limit or both.
+- An entry's drought has the greatest shortfall in the trace at one cubic metre more than the yield,
+  and is the earliest if several tie. Its three months are in order, and inside your record. A
+  drought that crosses the record's end counts as two, so the entry may name the record's first
+  years when its last years emptied the reservoir.
+
+**Refusals**
 - A record is refused if a month inside it is missing, repeated, out of order or has a negative
   inflow. One that repeats is also refused unless it's whole years.
 - Inputs within the limits in NOTES.md are accepted, unless a target is so low that even a draw of
-  10^15 meets it. That refuses the whole table. A refused call leaves your array as it was.
-- A bad storage, target or table size is refused before any yield is searched for.
+  10^15 meets it. That refuses the whole table.
+- A refused call leaves your array as it was. A bad storage, target or table size is refused before
+  any yield is searched for.
 - A refusal's reason is true of your input, and its index is that of the first bad entry in the
-  array that it names. If several things are wrong, the proofs don't say which reason you get.
+  array that it names. If several things are wrong, you may get any one of the reasons.
 - No number in a record, site, storage, target or draw makes the library overflow or abort.
 
-The proofs stop at the library's Stet functions, and don't cover the code that passes values to and
-from C. They show that the library follows the model above, and not that the model suits your dam.
-None of these rules rests on checking an answer at run time. That the limits have the values in
-NOTES.md is only tested.
+None of these rules rests on checking an answer at run time. The proofs show that the library
+follows the model above, and not that the model suits your dam or that your record is complete at
+its ends. "What can flatter a yield" lists those gaps. The proofs also leave out the sample program,
+and the code that passes values to and from C.
 
 ## What's only tested
-- The words of each refusal's message.
+- The words of each refusal's message, and that the largest numbers allowed are those in NOTES.md.
 - How long a call takes. On 10,000 ordinary years, a table that repeats has to take at most three
   times as long as one that's run once. Three targets with years or limits each have to take at most
   twice as long as by months alone, for an ordinary storage and for one that's slow to settle.
