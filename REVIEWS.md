@@ -46,3 +46,47 @@ no answer warns of it. Figures are for the sample's largest dam at 100/100, unle
 
 NOTES.md says that the planner skips blank lines, but it refuses one that's before the heading or
 that holds a space. That gives no wrong answer.
+
+## 2027-01-09, a second review, at aba296b
+**No bug was found.** This one looked where the review above didn't, and used a build made by
+`stet release`.
+
+### What was tried
+- Studies that are slow to settle, which weren't compared above. 200,000 random ones agreed with a
+  new model in their entries, traces and water years. About 91,000 took over 60 runs to settle.
+  Shares, areas, depths, steps and `out_of` went up to their limits.
+- Known answers. On 2,000 records, the storage that the sequent-peak method gives for a draw yielded
+  exactly that draw, and one cubic metre less storage yielded less. On 1,500 more, changing one
+  argument never moved a yield the wrong way. Nor did scaling the shares or the target change it.
+- Threads and memory. Sixteen threads shared a study whose inputs had been overwritten, while some
+  of their calls ran out of memory inside `reservoir_TRY`. Each allocation was also failed in turn,
+  which left the table as it was. Valgrind found no leak or race. Null, empty arrays did no harm.
+- Other callers. The README's example ran as C99, C11 and C++, and Python called a shared build. The
+  planner and the C tests from before each of the last two tickets needed only recompiling, and the
+  planner gave the same table on 10,000 years, as fast.
+- The planner's printing, under sanitizers. On 1,500 records with options in random order, every
+  column matched the library's entry.
+- Time, on 10,000 years of steady, random and declining inflows. An entry by months took at most
+  0.6 s, and years or a limit made that at most 2.3 times as long.
+
+### For the owner to decide
+These add to the list above, and likewise follow the rules in README.md and NOTES.md. Figures are
+for the sample's largest dam.
+
+9. **A worst year can be one in which nothing was short.** Cut the sample off after 2017, and use
+   `--water-year 11`. At 98/100 the worst year is "2017-11", lacking 27,606,780. But the only short
+   months in that trace are March and April 2009, which are counted in the last year. Likewise, the
+   whole sample with the dam begun empty names 2023-11 for January to March 2009. Should an entry
+   say when its worst year joins the record's two ends?
+10. **Months with no demand earn an allowance.** With equal shares from October to March and none in
+    the rest, 90/100 gives 384,691,572, with 18 short months. That's a fifth of the 90 months that
+    ask for water. Allowing a tenth of those gives 313,916,544. Should only they be counted?
+11. **A low initial volume meets only the record's first months.** Begun 10% full, the dam yields
+    226,273,127 at 100/100, just as it does when full, if the record is turned to begin in June
+    2009. It yields 161,349,070 from January, and 128,053,175 from November. A planner who enters
+    today's storage may think that it has been tried against the worst drought. Should README.md
+    list this under "What can flatter a yield"?
+
+Two other named gaps were small. On the sample's three dams, taking the area at the month's start
+gives firm yields up to 1% *below* those from the month's mean storage. And the cut on a shelf
+raised the yield of a flat-bottomed dam by 0.7%.
