@@ -13,6 +13,8 @@ pub data Drought {
   last_month: Int,
   // False if the record ends during the drought, which may then have been worse than it shows.
   has_refilled: Bool,
+  // Whether it runs off the record's end, and goes on in the record's first months.
+  crosses_end: Bool = false,
 }
 
 // Whether the drought's months are what its fields say they are.

@@ -68,6 +68,11 @@ dist/plan --once dist/unfinished.csv > dist/yields.txt
 grep -qxF "480000000  100/100   226273127      0  from 2014-11, dry 2018-04, not full by 2018-06" \
   dist/yields.txt
 
+# One that stops after 2017 and repeats goes on into 2009, which was wet.
+dist/plan dist/to-2017.csv > dist/yields.txt
+across="from 2014-11, dry 2009-04, full 2013-07, across the record's end"
+grep -qxF "480000000  100/100   226844410      0  $across" dist/yields.txt
+
 sed 50d hosts/c/sample.csv > dist/gap.csv
 if dist/plan dist/gap.csv 2> dist/refusal.txt; then exit 1; fi
 grep -qxF "plan: refused: record[48] isn't the month after the entry before it" dist/refusal.txt

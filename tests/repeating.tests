@@ -45,6 +45,31 @@ test "an entry's drought and short months are those of the lowest run" {
   expect (table[1].draw, table[1].short_months) == (288, 1)
 }
 
+// The critical drought of a year that's dry in June, and again in December and January.
+fn critical_of_two(june: Int, limit: Int) -> Drought {
+  inflows: List<Int> = [60, 200, 200, 200, 200, june, 200, 200, 200, 200, 200, 50]
+  target = Reliability { met: 9, out_of: 12, limit }
+  entry = Site { inflows, is_run_once: false }.yields([full(10)], [target])[0]
+  expect entry.draw == 1188
+  entry.drought
+}
+
+test "a drought across the record's end has one shortfall" {
+  // June lacks 70, and December and January lack 40 each.
+  expect critical_of_two(20, 147) == Drought {
+    first_month: 11,
+    dry_month: 11,
+    last_month: 1,
+    has_refilled: true,
+    crosses_end: true,
+  }
+}
+
+test "a drought across the record's end loses a tie, since its first month is the latest" {
+  expect critical_of_two(10, 157)
+    == Drought { first_month: 5, dry_month: 5, last_month: 6, has_refilled: true }
+}
+
 test "the first run may be the lowest" {
   low = Storage { capacity: 120, initial: 30 }
   expect wet_winter.yields([low], [percent(100)])[0].draw == 120
