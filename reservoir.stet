@@ -43,15 +43,7 @@ export fn fill_yield_table(
   }
 
   // A caller can index its record by any of a drought's months.
-  claim if succeeds {
-    every entry in table {
-      0
-        <= entry.drought.first_month
-        <= entry.drought.dry_month
-        <= entry.drought.last_month
-        < study.months.size
-    }
-  }
+  claim if succeeds { table.all(entry => entry.drought.fits(study.months.size)) }
 
   // A caller can index its record by a worst year too, and always has a reason for the yield.
   claim if succeeds { table.all(entry => entry.is_consistent(study)) }

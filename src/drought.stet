@@ -11,47 +11,96 @@ pub data Drought {
   dry_month: Int,
   // The month that ends full again, or else the record's last month.
   last_month: Int,
-  // False if the record ends during the drought, which may then have been worse than it shows.
+  // False if it stops only because the record does. It may then have been worse than it shows.
   has_refilled: Bool,
-  // Whether it runs off the record's end, and goes on in the record's first months.
+  // Whether it runs off the record's end, and goes on in the record's first months. Its last month
+  // is then less than its first, and its dry month may be too.
   crosses_end: Bool = false,
 }
 
+// Whether a drought that runs off the trace's end goes on in its first months.
+pub spec fn goes_round(trace: [Balance], capacity: Int, is_run_once: Bool) -> Bool {
+  not is_run_once
+    and trace.any(month => month.end == capacity)
+    and trace[0].start == trace[trace.size - 1].end
+}
+
+// Where one of the drought's months lies, if the trace is followed by itself.
+spec fn Drought.place(self, month: Int, trace: [Balance]) -> Int {
+  if month < @first_month { month + trace.size } else { month }
+}
+
+// Whether a caller can index its record by the drought's months, and finds them in order.
+pub spec fn Drought.fits(self, months: Int) -> Bool {
+  0 <= @first_month < months
+    and 0 <= @dry_month < months
+    and 0 <= @last_month < months
+    and if @crosses_end {
+      @last_month < @first_month and (@first_month <= @dry_month or @dry_month <= @last_month)
+    } else {
+      @first_month <= @dry_month <= @last_month
+    }
+}
+
 // Whether the drought's months are what its fields say they are.
-pub spec fn Drought.is_in(self, trace: [Balance], capacity: Int) -> Bool {
-  0 <= @first_month <= @dry_month <= @last_month < trace.size
-    and (@first_month == 0 or trace[@first_month - 1].end == capacity)
-    and trace[@dry_month].supply < trace[@dry_month].demand
-    and @has_refilled == (trace[@last_month].end == capacity)
-    and (@has_refilled or @last_month == trace.size - 1)
-    and (every at in @first_month..@dry_month { trace[at].supply >= trace[at].demand })
-    and (every at in @first_month..@last_month { trace[at].end != capacity })
+pub spec fn Drought.is_in(self, trace: [Balance], capacity: Int, is_round: Bool) -> Bool {
+  (twice, dry, last) = (trace + trace, @place(@dry_month, trace), @place(@last_month, trace))
+  @fits(trace.size)
+    and (is_round or not @crosses_end)
+    and (if @first_month > 0 { trace[@first_month - 1].end == capacity })
+    and (if @first_month == 0 and is_round { trace[trace.size - 1].end == capacity })
+    and twice[dry].supply < twice[dry].demand
+    and @has_refilled == (twice[last].end == capacity)
+    and (@has_refilled or (not is_round and last == trace.size - 1))
+    and (every at in @first_month..dry { twice[at].supply >= twice[at].demand })
+    and (every at in @first_month..last { twice[at].end != capacity })
 }
 
 // The demand that goes unmet in these months.
 spec fn unmet(months: [Balance]) -> Int { months.sum(month => max(month.demand - month.supply, 0)) }
 
-// Whether no drought in the trace has more unmet demand than this one, and no earlier one has as
-// much.
-pub spec fn Drought.is_worst_in(self, trace: [Balance], capacity: Int) -> Bool {
-  @is_in(trace, capacity) and every other: Drought {
-    if other.is_in(trace, capacity) { @is_at_least_as_bad_as(other, trace) }
+spec fn Drought.shortfall(self, trace: [Balance]) -> Int {
+  require @fits(trace.size)
+
+  unmet((trace + trace)[@first_month..=@place(@last_month, trace)])
+}
+
+// Whether no drought in the trace has more unmet demand than this one, and none that begins earlier
+// in the record has as much.
+pub spec fn Drought.is_worst_in(self, trace: [Balance], capacity: Int, is_run_once: Bool) -> Bool {
+  is_round = goes_round(trace, capacity, is_run_once)
+  @is_in(trace, capacity, is_round) and every other: Drought {
+    if other.is_in(trace, capacity, is_round) { @is_at_least_as_bad_as(other, trace) }
   }
 }
 
 spec fn Drought.is_at_least_as_bad_as(self, other: Drought, trace: [Balance]) -> Bool {
-  require 0 <= @first_month <= @last_month < trace.size
-  require 0 <= other.first_month <= other.last_month < trace.size
+  require @fits(trace.size), other.fits(trace.size)
 
-  ours = unmet(trace[@first_month..=@last_month])
-  theirs = unmet(trace[other.first_month..=other.last_month])
+  (ours, theirs) = (@shortfall(trace), other.shortfall(trace))
   ours > theirs or (ours == theirs and @first_month <= other.first_month)
+}
+
+// Whether the record's ends hide nothing. The drought begins full and ends full, and no months in a
+// row lack more without the reservoir filling between them, even if they go past the record's end.
+pub spec fn Drought.is_whole_and_worst(self, trace: [Balance], capacity: Int) -> Bool {
+  twice = trace + trace
+  @fits(trace.size)
+    and trace[@first_month].start == capacity
+    and trace[@last_month].end == capacity
+    and every first in 0..trace.size {
+      every last in first..twice.size {
+        if twice[first..last].all(month => month.end != capacity) {
+          unmet(twice[first..=last]) <= @shortfall(trace)
+        }
+      }
+    }
 }
 
 // Returns the drought in which the most demand goes unmet, or the earliest of those that tie.
 pub fn worst_drought(trace: [Balance], capacity: Int) -> Drought? {
   claim (result is none) == trace.all(month => not month.is_short())
-  claim if result is some(drought) { drought.is_worst_in(trace, capacity) }
+  claim if result is some(drought) { drought.is_worst_in(trace, capacity, true) }
 
   // A long drought's shortfalls can add up to more than an Int holds.
   var worst: Drought? = none, worst_shortfall: i128 = 0
@@ -67,7 +116,7 @@ pub fn worst_drought(trace: [Balance], capacity: Int) -> Drought? {
     }
 
     invariant if worst is some(drought) {
-      drought.is_in(trace, capacity) and worst_shortfall > 0
+      drought.is_in(trace, capacity, false) and worst_shortfall > 0
     } else {
       worst_shortfall == 0 and every i in 0..first_month { not trace[i].is_short() }
     }
@@ -78,7 +127,7 @@ pub fn worst_drought(trace: [Balance], capacity: Int) -> Drought? {
       drought.last_month < first_month
         and worst_shortfall == unmet(trace[drought.first_month..=drought.last_month])
         and every other: Drought {
-          if other.is_in(trace, capacity) and other.last_month < at {
+          if other.is_in(trace, capacity, false) and other.last_month < at {
             drought.is_at_least_as_bad_as(other, trace)
           }
         }

@@ -3,7 +3,7 @@
 part proofs/yields, proofs/steps
 
 import ./balance { blank_balance }
-import ./drought { Drought, worst_drought }
+import ./drought { Drought, goes_round, worst_drought }
 import ./limit_rule { no_year_lacks_more }
 import ./refusal { Refusal }
 import ./reliability { Reliability }
@@ -70,12 +70,18 @@ pub spec fn is_yield(entry: Yield, study: Study, dam: Dam, target: Reliability) 
     and (every larger in entry.draw + 1..=max_volume { not meets(study, dam, larger, target) })
     and entry.is_stopped_by_count == not meets_count(study, dam, entry.draw + 1, target)
     and entry.is_stopped_by_limit == not meets_limit(study, dam, entry.draw + 1, target)
-    and entry.drought.is_worst_in(
-      study.trace(lowest_run(study, dam, entry.draw + 1), entry.draw + 1),
-      dam.capacity,
-    )
+    and is_critical(entry.drought, study, lowest_run(study, dam, entry.draw + 1), entry.draw + 1)
     and entry.is_rounded_to(target.step)
     and can_promise(study, dam, entry.rounded_draw, target)
+}
+
+// Whether this is the run's worst drought, and isn't one that the record's ends have cut or hidden.
+spec fn is_critical(drought: Drought, study: Study, dam: Dam, draw: Volume) -> Bool {
+  trace = study.trace(dam, draw)
+  drought.is_worst_in(trace, dam.capacity, study.is_run_once)
+    and if goes_round(trace, dam.capacity, study.is_run_once) {
+      drought.is_whole_and_worst(trace, dam.capacity)
+    }
 }
 
 // Whether the rounded yield is a multiple of the step and less than one step from the exact yield,
@@ -103,7 +109,7 @@ spec fn Yield.describes(self, study: Study, dam: Dam, draw: Volume) -> Bool {
 // Whether the entry names only months of the record, has a worst year just when a year is short,
 // and says that something stops the yield.
 pub spec fn Yield.is_consistent(self, study: Study) -> Bool {
-  0 <= @drought.first_month <= @drought.dry_month <= @drought.last_month < study.months.size
+  @drought.fits(study.months.size)
     and (@worst_year is none) == (@short_years == 0)
     and (if @worst_year is some(worst) { 0 <= worst.first_month < study.months.size })
     and (@is_stopped_by_count or @is_stopped_by_limit)
@@ -168,7 +174,7 @@ pub fn find_yield(study: Study, dam: Dam, target: Reliability) -> Yield? {
 // The yield itself may have no short month to point to, so this looks at a draw that's too much.
 fn critical_drought(study: Study, dam: Dam, too_much: Volume) -> Drought {
   proved require shortages(study, dam, too_much) > 0
-  claim result.is_worst_in(study.trace(dam, too_much), dam.capacity)
+  claim is_critical(result, study, dam, too_much)
 
   var trace = List.filled(study.months.size, blank_balance)
   study.replay(dam, too_much, edit trace)

@@ -8,7 +8,7 @@ import /src/surface { AreaRow }
 import /src/tally { WorstYear }
 import /src/yearly { WaterYear }
 import /src/yields { Yield }
-import ./helpers { Site }
+import ./helpers { Site, full }
 
 import random
 
@@ -131,24 +131,43 @@ fn expect_plain_years(found: Yield, years: [WaterYear]) {
     == worst.map(year => WorstYear { first_month: year.first_month, shortfall: shortfall(year) })
 }
 
-// Grows a drought outward from each short month, and keeps the first of the worst.
-fn plain_drought(trace: [Balance], capacity: Int) -> Drought? {
-  var worst: Drought? = none, most = 0
-  for dry_month, month in trace {
-    if month.supply == month.demand { continue }
+// Whether the trace's last month leads back to its first, as far as droughts go.
+fn is_ring(site: Site, trace: [Balance], capacity: Int) -> Bool {
+  not site.is_run_once
+    and trace[trace.size - 1].end == trace[0].start
+    and trace.any(month => month.end == capacity)
+}
 
-    var first_month = dry_month, last_month = dry_month
-    while first_month > 0 and trace[first_month].start < capacity { first_month -= 1 }
-    while last_month < trace.size - 1 and trace[last_month].end < capacity { last_month += 1 }
+// Grows a drought outward from each short month, and on into a copy of the trace at either end if
+// it's a ring. The droughts are listed with their shortfalls, from the worst.
+fn plain_droughts(site: Site, trace: [Balance], capacity: Int) -> List<(Drought, Int)> {
+  beside: List<Balance> = if is_ring(site, trace, capacity) { trace } else { [] }
+  months = beside + trace + beside
+  var droughts = List<(Drought, Int)>()
+  for at in beside.size..beside.size + trace.size {
+    if months[at].supply == months[at].demand { continue }
 
-    unmet = trace[first_month..=last_month].sum(each => each.demand - each.supply)
-    if unmet > most {
-      has_refilled = trace[last_month].end == capacity
-      (worst, most) = (Drought { first_month, dry_month, last_month, has_refilled }, unmet)
+    var first = at, last = at
+    while first > 0 and months[first].start < capacity { first -= 1 }
+    while last < months.size - 1 and months[last].end < capacity { last += 1 }
+    if short_months(months[first..at]) > 0 { continue }
+
+    drought = Drought {
+      first_month: first % trace.size,
+      dry_month: at % trace.size,
+      last_month: last % trace.size,
+      has_refilled: months[last].end == capacity,
+      crosses_end: first / trace.size != last / trace.size,
     }
+
+    droughts.push((drought, months[first..=last].sum(month => month.demand - month.supply)))
   }
 
-  worst
+  droughts.sorted_by(((drought, unmet)) => (-unmet, drought.first_month))
+}
+
+fn plain_drought(site: Site, trace: [Balance], capacity: Int) -> Drought? {
+  plain_droughts(site, trace, capacity).first()?.0
 }
 
 fn random_storage(edit rng: random.Rng, largest: Int) -> Storage {
@@ -307,7 +326,7 @@ fn expect_plain_search(site: Site, storage: Storage, target: Reliability) {
 
   above_yield = plain_runs(site, losses, storage, draw + 1)
   expect_plain_stop(found, target, site, above_yield)
-  expect plain_drought(lowest(above_yield), storage.capacity) == found.drought
+  expect plain_drought(site, lowest(above_yield), storage.capacity) == found.drought
 }
 
 // Replays each entry's yield, and one unit more, with the plain version.
@@ -323,7 +342,7 @@ fn expect_plain_table(site: Site, storages: [Storage], targets: [Reliability]) {
     above_yield = large_runs(site, storage, found.draw + 1)
     expect not is_met(target, site, above_yield)
     expect_plain_stop(found, target, site, above_yield)
-    expect plain_drought(lowest(above_yield), storage.capacity) == found.drought
+    expect plain_drought(site, lowest(above_yield), storage.capacity) == found.drought
   }
 }
 
@@ -339,6 +358,33 @@ test "a real dam's traces, yields and droughts match the plain version" (seed: I
     [120, 119 - rng.below(4), 115 - rng.below(5)].map(met => Reliability { met, out_of: 120 })
   yearly = Reliability { met: 1 + rng.below(10), out_of: 10, counts_years: true }
   expect_plain_table(site, storages, targets + [yearly, random_limited(edit rng, largest / 2)])
+}
+
+test "the critical drought is the same wherever the record's ends fall" (seed: Int) {
+  var rng = random.new(seed)
+  site = repeating(Site { ..random_site(edit rng, small), water_year_start: 1 + rng.below(12) })
+  (size, capacity) = (site.inflows.size, rng.below(small + 1))
+
+  // The limit gives the target a largest draw, whatever the shares are.
+  target = Reliability { met: 10 - rng.below(5), out_of: 10, limit: 1000 }
+  found = site.yields([full(capacity)], [target])[0]
+  trace = site.trace(full(capacity), found.draw + 1)
+  if not is_ring(site, trace, capacity) { return }
+
+  // Where droughts tie, the ends decide which is earliest.
+  droughts = plain_droughts(site, trace, capacity)
+  worst = droughts.filter(((_, unmet)) => unmet == droughts[0].1).map(((drought, _)) => drought)
+  for turn in 0..size {
+    inflows = site.inflows[turn..] + site.inflows[..turn]
+    turned = Site { ..site, inflows, first_month: (site.first_month - 1 + turn) % 12 + 1 }
+    drought = turned.yields([full(capacity)], [target])[0].drought
+    expect worst.any(
+      other => other.first_month == (drought.first_month + turn) % size
+        and other.dry_month == (drought.dry_month + turn) % size
+        and other.last_month == (drought.last_month + turn) % size
+    )
+    expect drought.has_refilled
+  }
 }
 
 test "a storage that takes many runs to settle matches the plain version" (seed: Int) {

@@ -124,29 +124,35 @@ static int64_t replay(const reservoir_Study *study, size_t months, reservoir_Sto
   return short_months;
 }
 
-// Returns the first of the droughts with the most unmet demand at this draw.
+// Returns the drought with the most unmet demand at this draw, or the first to begin if some tie.
 static reservoir_Drought worst_drought(const reservoir_Study *study, size_t months,
                                        reservoir_Storage storage, int64_t draw) {
   reservoir_Balance *trace = checked_trace(study, months, storage, draw);
+  bool fills = false;
+  for (size_t at = 0; at < months; at++) fills |= trace[at].end == storage.capacity;
+  bool is_ring = !is_run_once && fills && trace[months - 1].end == trace[0].start;
+
   reservoir_Drought worst = {0};
   int64_t most = 0;
-  for (size_t dry = 0; dry < months; dry++) {
-    if (trace[dry].supply == trace[dry].demand) continue;
+  for (size_t first = 0; first < months; first++) {
+    if (trace[first].start < storage.capacity && (first > 0 || is_ring)) continue;
 
-    size_t first = dry, last = dry;
-    while (first > 0 && trace[first].start < storage.capacity) first--;
-    while (last < months - 1 && trace[last].end < storage.capacity) last++;
+    size_t last = first, dry = first;
+    while ((is_ring || last < months - 1) && trace[last % months].end < storage.capacity) last++;
 
     int64_t unmet = 0;
-    for (size_t at = first; at <= last; at++) unmet += trace[at].demand - trace[at].supply;
+    for (size_t at = first; at <= last; at++) {
+      if (unmet == 0) dry = at;
+      unmet += trace[at % months].demand - trace[at % months].supply;
+    }
     if (unmet > most) {
       most = unmet;
       worst = (reservoir_Drought){.first_month = (int64_t)first,
-                                  .dry_month = (int64_t)dry,
-                                  .last_month = (int64_t)last,
-                                  .has_refilled = trace[last].end == storage.capacity};
+                                  .dry_month = (int64_t)(dry % months),
+                                  .last_month = (int64_t)(last % months),
+                                  .has_refilled = trace[last % months].end == storage.capacity,
+                                  .crosses_end = last >= months};
     }
-    dry = last;
   }
   free(trace);
   EXPECT(most > 0);
@@ -155,7 +161,8 @@ static reservoir_Drought worst_drought(const reservoir_Study *study, size_t mont
 
 static bool is_same_drought(reservoir_Drought a, reservoir_Drought b) {
   return a.first_month == b.first_month && a.dry_month == b.dry_month &&
-         a.last_month == b.last_month && a.has_refilled == b.has_refilled;
+         a.last_month == b.last_month && a.has_refilled == b.has_refilled &&
+         a.crosses_end == b.crosses_end;
 }
 
 static void test_a_trace_balances(void) {
