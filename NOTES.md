@@ -32,6 +32,8 @@ Each holds for a record that repeats, and for one that's run once.
 13. Every month is in exactly one water year, and the years' figures add up to the trace's exactly.
 14. A rounded yield is a multiple of its step, and is less than one step from the exact yield.
 15. A step changes nothing else in its entry, and nothing in any other entry.
+16. Where a repeating trace fills the reservoir and ends as it began, the critical drought is the
+    worst whole one, wherever the record's ends fall.
 
 ## Other rules
 - A negative inflow is taken for a missing reading, such as -9999, and is refused. So is a negative
@@ -56,7 +58,10 @@ Each holds for a record that repeats, and for one that's run once.
   there's no limit that such a draw breaks.
 - If water years tie for the greatest shortfall, the earliest listed is the worst.
 - One cubic metre more breaks the count, or the limit, if it does so in any run.
-- If droughts tie, the earliest is critical. One that the record ends in is marked as not refilled.
+- If droughts tie, the one whose first month is earliest in the record is critical. So one that
+  crosses the record's end loses every tie.
+- A drought that ends full in the record's last month doesn't cross the end, and nor does one that
+  begins full in its first.
 - A capacity of 0 is always full, so each short month is then a drought of its own, and is marked as
   refilled even if it's the record's last.
 - The sample program skips blank lines, and refuses any other line that isn't three whole numbers.

@@ -121,9 +121,14 @@ in any month. A draw meets a target only if every run does, each counted on its 
 
 A trace shows the *lowest run*, which is the one that begins with the least storage, so its first
 month may start below your initial volume. An entry's short months are those in its yield's trace,
-and its drought is picked from the trace at one cubic metre more. **A drought that crosses from the
-record's end to its start counts as two,** each with its own shortfall. The part at the end is
-marked as not refilled, and the part at the start begins with the record's first month.
+and its drought is picked from the trace at one cubic metre more.
+
+If that trace ends with the storage that it began with, **a drought that runs off the record's end
+goes on in its first months.** That's one drought, with one shortfall. It has refilled, and it has
+`crosses_end` set, for which the planner prints `, across the record's end`. Its three months are
+still indexes into your record, so **`last_month` is then less than `first_month`,** and `dry_month`
+may be too. Nothing is joined if the record is run once, if the trace ends higher than it began, or
+if no month ends full. A drought that the record ends in is then marked as not refilled.
 
 For a short outlook from today's storage, set `is_run_once` in the inputs. The record is then run
 once from the initial volume, and may have any length.
@@ -216,9 +221,10 @@ These hold for every input, whether the record repeats or is run once.
 - An entry's short months, short years and worst year are those of its yield's trace. It rightly
   says whether one cubic metre more would break the count, the limit or both.
 - An entry's drought has the greatest shortfall in the trace at one cubic metre more than the yield,
-  and is the earliest if several tie. Its three months are in order, and inside your record. A
-  drought that crosses the record's end counts as two, so the entry may name the record's first
-  years when its last years emptied the reservoir.
+  and has the earliest first month if several tie. Its three months are inside your record, and are
+  in order, counting on past the record's end if it says that it crosses it.
+- If that trace repeats, fills the reservoir and ends as it began, the drought begins full and ends
+  full. No months in a row lack more without a refill, even if the record's end falls among them.
 
 **Refusals**
 - A record is refused if a month inside it is missing, repeated, out of order or has a negative
@@ -251,7 +257,8 @@ and the code that passes values to and from C.
 A claim can be misstated, so the tests also compare traces, water years, yields and droughts with a
 plain version, which goes through the runs one by one. It tries every draw on reservoirs of up to 30
 cubic metres, and replays the yield and one unit more on those of up to 10^10. On the small ones, it
-also finds each rounded yield, as the nearest multiple that meets the target.
+also finds each rounded yield, as the nearest multiple that meets the target. Small records that
+repeat are also begun in each of their months, and have to name the same drought or one that ties.
 
 Your program has to pass true pointers and sizes, and only studies and refusals that the library
 made. Running out of memory aborts it, unless the call is made inside `reservoir_TRY`, which

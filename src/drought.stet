@@ -1,5 +1,7 @@
 // Picks the worst drought out of a storage trace.
 
+part proofs/drought
+
 import ./balance { Balance }
 
 // A spell from when the reservoir was last full until it's full again, in which it runs dry. Each
@@ -97,51 +99,76 @@ pub spec fn Drought.is_whole_and_worst(self, trace: [Balance], capacity: Int) ->
     }
 }
 
-// Returns the drought in which the most demand goes unmet, or the earliest of those that tie.
-pub fn worst_drought(trace: [Balance], capacity: Int) -> Drought? {
+// Returns how many of the trace's first months finish a drought that runs off its end.
+fn carried_over(trace: [Balance], capacity: Int, is_run_once: Bool) -> Size {
+  last = trace.last() else return 0
+  if is_run_once or last.end != trace[0].start or last.end == capacity { return 0 }
+
+  first_full = trace.find_where(month => month.end == capacity) else return 0
+  first_full + 1
+}
+
+// Returns the drought in which the most demand goes unmet. Of those that tie, it's the one whose
+// first month is earliest in the record.
+pub fn worst_drought(trace: [Balance], capacity: Int, is_run_once: Bool) -> Drought? {
   claim (result is none) == trace.all(month => not month.is_short())
-  claim if result is some(drought) { drought.is_worst_in(trace, capacity, true) }
+  claim if result is some(drought) { drought.is_worst_in(trace, capacity, is_run_once) }
+
+  // The months that are carried over are read last, so `at` counts on past the trace's end.
+  begin = carried_over(trace, capacity, is_run_once)
+  end = begin + trace.size
+  spec twice = trace + trace
+  spec is_round = goes_round(trace, capacity, is_run_once)
 
   // A long drought's shortfalls can add up to more than an Int holds.
   var worst: Drought? = none, worst_shortfall: i128 = 0
-  var first_month = 0, dry_month = 0, shortfall: i128 = 0
-  for at, month in trace {
+  var first_month = begin, dry_month = 0, shortfall: i128 = 0
+  for at in begin..end {
     // A month adds less than 2^64 to the shortfall, which is why an i128 is enough.
-    invariant 0 <= first_month <= at and 0 <= shortfall <= at * (1 << 64)
-    invariant at == trace.size or first_month == 0 or trace[first_month - 1].end == capacity
-    invariant every i in first_month..at { trace[i].end != capacity }
-    invariant shortfall == 0 or (first_month <= dry_month < at and trace[dry_month].is_short())
+    invariant begin <= first_month <= at and 0 <= shortfall <= at * (1 << 64)
+    invariant if at == end { first_month == end } else { first_month < trace.size }
+    invariant at == end or first_month == 0 or trace[first_month - 1].end == capacity
+    invariant every i in first_month..at { twice[i].end != capacity }
+    invariant shortfall == 0 or (first_month <= dry_month < at and twice[dry_month].is_short())
     invariant every i in first_month..(if shortfall == 0 { at } else { dry_month }) {
-      not trace[i].is_short()
+      not twice[i].is_short()
     }
 
     invariant if worst is some(drought) {
-      drought.is_in(trace, capacity, false) and worst_shortfall > 0
+      drought.is_in(trace, capacity, is_round) and worst_shortfall > 0
     } else {
-      worst_shortfall == 0 and every i in 0..first_month { not trace[i].is_short() }
+      worst_shortfall == 0 and every i in begin..first_month { not twice[i].is_short() }
     }
 
     // `worst` is the worst of the droughts that have ended.
-    invariant shortfall == unmet(trace[first_month..at])
+    invariant shortfall == unmet(twice[first_month..at])
     invariant if worst is some(drought) {
-      drought.last_month < first_month
-        and worst_shortfall == unmet(trace[drought.first_month..=drought.last_month])
+      drought.first_month < first_month
+        and worst_shortfall == drought.shortfall(trace)
         and every other: Drought {
-          if other.is_in(trace, capacity, false) and other.last_month < at {
+          if other.is_in(trace, capacity, is_round) and other.first_month < first_month {
             drought.is_at_least_as_bad_as(other, trace)
           }
         }
     }
 
+    month = trace[wrap(at, trace.size)]
     if month.is_short() {
       if shortfall == 0 { dry_month = at }
       shortfall += i128(month.demand) - i128(month.supply)
     }
 
     has_refilled = month.end == capacity
-    if has_refilled or at == trace.size - 1 {
+    if has_refilled or at == end - 1 {
       if shortfall > worst_shortfall {
-        worst = Drought { first_month, dry_month, last_month: at, has_refilled }
+        worst = Drought {
+          first_month,
+          dry_month: wrap(dry_month, trace.size),
+          last_month: wrap(at, trace.size),
+          has_refilled,
+          crosses_end: at >= trace.size,
+        }
+
         worst_shortfall = shortfall
       }
 
@@ -150,4 +177,9 @@ pub fn worst_drought(trace: [Balance], capacity: Int) -> Drought? {
   }
 
   worst
+}
+
+// Turns a place in the trace followed by itself into an index.
+fn wrap(place: Int, size: Size) -> Int {
+  if place < size { place } else { place - size }
 }

@@ -5,7 +5,7 @@ test "shortfalls that add up to more than 64 bits hold are still compared exactl
   dry = Balance { ..blank_balance, demand: max_volume }
   refilled = Balance { ..blank_balance, inflow: 1, end: 1 }
   trace = List.filled(10_000, dry) + [refilled] + List.filled(10_001, dry)
-  expect worst_drought(trace, 1)?.first_month == 10_001
+  expect worst_drought(trace, 1, is_run_once: true)?.first_month == 10_001
 }
 
-expect worst_drought([blank_balance], 1) is none
+expect worst_drought([blank_balance], 1, is_run_once: true) is none

@@ -3,7 +3,7 @@
 part proofs/yields, proofs/steps
 
 import ./balance { blank_balance }
-import ./drought { Drought, goes_round, worst_drought }
+import ./drought { Drought, goes_round, worst_drought, worst_is_whole }
 import ./limit_rule { no_year_lacks_more }
 import ./refusal { Refusal }
 import ./reliability { Reliability }
@@ -178,7 +178,12 @@ fn critical_drought(study: Study, dam: Dam, too_much: Volume) -> Drought {
 
   var trace = List.filled(study.months.size, blank_balance)
   study.replay(dam, too_much, edit trace)
-  worst_drought(trace, dam.capacity) else never
+  worst = worst_drought(trace, dam.capacity, study.is_run_once) else never
+  proof if goes_round(trace, dam.capacity, study.is_run_once) {
+    worst_is_whole(worst, trace, dam.capacity)
+  }
+
+  worst
 }
 
 // Whether every storage and target is valid, and every pair of them has a largest draw.

@@ -40,8 +40,14 @@ test "a trace shows the lowest run" {
 
 test "an entry's drought and short months are those of the lowest run" {
   table = wet_winter.yields([full(120)], [percent(100), Reliability { met: 11, out_of: 12 }])
-  expect table[0].drought
-    == Drought { first_month: 0, dry_month: 2, last_month: 3, has_refilled: true }
+  expect table[0].drought == Drought {
+    first_month: 9,
+    dry_month: 2,
+    last_month: 3,
+    has_refilled: true,
+    crosses_end: true,
+  }
+
   expect (table[1].draw, table[1].short_months) == (288, 1)
 }
 

@@ -192,7 +192,7 @@ static void print_yields(const reservoir_Study *study, reservoir_InflowSlice rec
     print_month(", dry ", record.data[drought.dry_month]);
     print_month(drought.has_refilled ? ", full " : ", not full by ",
                 record.data[drought.last_month]);
-    putchar('\n');
+    puts(drought.crosses_end ? ", across the record's end" : "");
   }
 }
 
