@@ -1,6 +1,7 @@
 // The planner's sample, and its largest dam.
 
 import /src/drought { Drought }
+import /src/reliability { Reliability }
 import /src/study { Storage }
 import /src/surface { AreaRow }
 import ./helpers { Site, full, percent }
@@ -69,4 +70,15 @@ test "nothing is joined if the trace ends higher than it began" {
 test "nothing is joined if no month ends full" {
   // These are January 2015, April 2015 and December 2017.
   expect yield_and_drought(sample(2015, 2017), dam, 100) == (137_853_214, unfinished(0, 3, 35))
+}
+
+test "only the months that ask for water earn an allowance" {
+  summer = Site { ..sample(2009, 2023), shares: [1, 1, 1, 0, 0, 0, 0, 0, 0, 1, 1, 1] }
+  (met, draw, short_months) =
+    each((90, 313_916_544, 9), (50, 592_593_444, 45), (100, 206_295_696, 0))
+  entry = summer.yields([dam], [percent(met)])[0]
+  expect (entry.draw, entry.short_months) == (draw, short_months)
+
+  yearly = Reliability { ..percent(90), counts_years: true }
+  expect summer.yields([dam], [yearly])[0].draw == 243_035_358
 }

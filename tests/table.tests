@@ -19,6 +19,17 @@ test "a reservoir that begins low promises less" {
   expect table.map(entry => entry.draw / 12) == [40, 20]
 }
 
+test "a part of a year counts just its own months that ask for water" {
+  // Six of these eighteen months do, so one may be short.
+  site = Site {
+    inflows: [100, 40, 70] + List.filled(9, 0) + [90, 100, 100, 0, 0, 0],
+    shares: [1, 1, 1, 0, 0, 0, 0, 0, 0, 0, 0, 0],
+  }
+
+  entry = site.yields([full(0)], [Reliability { met: 5, out_of: 6 }])[0]
+  expect (entry.draw, entry.short_months) == (210, 1)
+}
+
 test "a table with no storages or no targets is empty" {
   expect dry_spell.yields([], [percent(100)]) == []
   expect dry_spell.yields([full(90)], []) == []
