@@ -1,6 +1,6 @@
 // Finds the yield of each storage at each reliability target.
 
-part proofs/yields, proofs/steps
+part proofs/yields, proofs/steps, proofs/asking
 
 import ./balance { blank_balance }
 import ./drought { Drought, goes_round, worst_drought, worst_is_whole }
@@ -39,7 +39,8 @@ spec fn keeps_count(study: Study, dam: Dam, draw: Volume, target: Reliability) -
   if target.counts_years {
     target.is_met(short_years_in(study, dam, draw, study.years.count), study.years.whole_count)
   } else {
-    target.is_met(shortages(study, dam, draw), study.months.size)
+    asking = study.months.count(month => study.season.shares[month.calendar] > 0)
+    target.is_met(shortages(study, dam, draw), asking)
   }
 }
 

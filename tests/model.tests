@@ -215,9 +215,20 @@ fn lowest(runs: [List<Balance>]) -> List<Balance> {
   runs.min_by(trace => trace[0].start) else panic("there's at least one")
 }
 
+// Leaves out the months that have no share.
+fn months_that_ask(site: Site, trace: [Balance]) -> List<Balance> {
+  var asking = List<Balance>()
+  for at, month in trace {
+    if site.shares[(site.first_month - 1 + at) % 12] > 0 { asking.push(month) }
+  }
+
+  asking
+}
+
 fn keeps_count(target: Reliability, site: Site, trace: [Balance]) -> Bool {
   if not target.counts_years {
-    return (trace.size - short_months(trace)) * target.out_of >= target.met * trace.size
+    asking = months_that_ask(site, trace)
+    return (asking.size - short_months(asking)) * target.out_of >= target.met * asking.size
   }
 
   years = plain_years(site, trace)
@@ -283,7 +294,7 @@ test "a yield and its drought match those found by trying every draw" (seed: Int
   var rng = random.new(seed)
   site = of_each_kind(random_site(edit rng, small))
   storage = random_storage(edit rng, small)
-  expect_plain_search(site, storage, Reliability { met: 10 - rng.below(6), out_of: 10 })
+  expect_plain_search(site, storage, Reliability { met: 10 - rng.below(10), out_of: 10 })
 }
 
 test "a yield by the year matches the one found by trying every draw" (seed: Int) {
@@ -353,9 +364,13 @@ test "a real dam's traces, yields and droughts match the plain version" (seed: I
   site = of_each_kind(Site { ..random_site(edit rng, largest), inflows })
   storages = List.filled_by(2, _ => random_storage(edit rng, largest))
 
-  // At least ten months have a demand, so these targets all have a largest draw.
-  targets =
-    [120, 119 - rng.below(4), 115 - rng.below(5)].map(met => Reliability { met, out_of: 120 })
+  // At least ten months have a demand, so these targets are all above 0.
+  out_of = 10 * site.shares.count(share => share > 0)
+  targets = [0, 1 + rng.below(4), 5 + rng.below(5)].map(short => Reliability {
+    met: out_of - short,
+    out_of,
+  })
+
   yearly = Reliability { met: 1 + rng.below(10), out_of: 10, counts_years: true }
   expect_plain_table(site, storages, targets + [yearly, random_limited(edit rng, largest / 2)])
 }
@@ -396,9 +411,8 @@ test "a storage that takes many runs to settle matches the plain version" (seed:
   inflows = List.filled_by(12, _ => rng.below(40))
   site = repeating(Site { ..random_site(edit rng, largest), inflows, areas })
 
-  // A target has no largest draw if it lets every month with a demand be short.
-  short_allowed = rng.below(site.shares.count(share => share > 0))
-  targets = [12, 12 - short_allowed].map(met => Reliability { met, out_of: 12 })
+  out_of = site.shares.count(share => share > 0)
+  targets = [out_of, out_of - rng.below(out_of)].map(met => Reliability { met, out_of })
   expect_plain_table(site, [random_storage(edit rng, largest)], targets)
 }
 
