@@ -34,6 +34,8 @@ Each holds for a record that repeats, and for one that's run once.
 15. A step changes nothing else in its entry, and nothing in any other entry.
 16. Where a repeating trace fills the reservoir and ends as it began, the critical drought is the
     worst whole one, wherever the record's ends fall.
+17. A yield that meets M out of N months meets it among the months that ask for water, and no larger
+    draw does.
 
 ## Other rules
 - A negative inflow is taken for a missing reading, such as -9999, and is refused. So is a negative
@@ -53,9 +55,9 @@ Each holds for a record that repeats, and for one that's run once.
 - A step is from 1 to 10^15. A step of 0 is refused, and isn't taken for having none.
 - A limit or a step that's out of range is refused as a bad target, whose one message names all of a
   target's rules.
-- If a target is so low that even a draw of 10^15 meets it, the whole table is refused, and the
-  refusal names that entry. That happens when every month with a demand is allowed to be short, and
-  there's no limit that such a draw breaks.
+- If even a draw of 10^15 meets a target, the whole table is refused, and the refusal names that
+  entry. That happens when none of the record's months asks for water, or when there's really enough
+  water for such a draw to meet the target.
 - If water years tie for the greatest shortfall, the earliest listed is the worst.
 - One cubic metre more breaks the count, or the limit, if it does so in any run.
 - If droughts tie, the one whose first month is earliest in the record is critical. So one that

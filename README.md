@@ -108,9 +108,9 @@ Each month, the inflow is added to storage, and then:
 3. **Spill** takes whatever exceeds the capacity.
 
 A month is *short* if its supply is less than its demand. A target of 98 out of 100 allows 2% of the
-record's months to be short. A *drought* runs from when the reservoir was last full until it's full
-again. The *critical* one has the greatest shortfall when one cubic metre more than the yield is
-drawn.
+months that *ask for water* to be short. Those are the record's months whose share is above 0. A
+*drought* runs from when the reservoir was last full until it's full again. The *critical* one has
+the greatest shortfall when one cubic metre more than the yield is drawn.
 
 NOTES.md has the finer rules.
 
@@ -165,7 +165,7 @@ yield at 100% is 226 million.
   2017 give 271 million that way, from an inflow of 159 million. When they repeat, they give 138.
 - **A target counts months unless you ask for years,** and only a limit bounds how short they are.
   So 98% of months isn't a "1 in 50 years" assurance. At 90% the yield is 348 million, but 5 of the
-  15 years are short, and the worst delivers 98 million. A month with no demand counts as met.
+  15 years are short, and the worst delivers 98 million.
 - **A limit is for each water year, and not for any twelve months.** A shortage that crosses from
   one year into the next may lack the limit in both. At 90% with a limit of 20 million, years from
   April give 237 million that way, and years from any other month give 234. A part-year gets the
@@ -210,7 +210,8 @@ These hold for every input, whether the record repeats or is run once.
 
 **Yields**
 - A yield meets its target, both the count and any limit, in every run. Each larger draw, up to
-  10^15, misses it in some run.
+  10^15, misses it in some run. A target of months is judged among the months that ask for water,
+  and no others (src/proofs/asking.stet).
 - At a yield with a limit, no water year lacks more than that, even one that begins in one run and
   ends in the next (src/limit_rule.stet).
 - A rounded yield is the exact yield rounded down to a multiple of the step, or just the exact yield
@@ -229,8 +230,8 @@ These hold for every input, whether the record repeats or is run once.
 **Refusals**
 - A record is refused if a month inside it is missing, repeated, out of order or has a negative
   inflow. One that repeats is also refused unless it's whole years.
-- Inputs within the limits in NOTES.md are accepted, unless a target is so low that even a draw of
-  10^15 meets it. That refuses the whole table.
+- Inputs within the limits in NOTES.md are accepted, unless even a draw of 10^15 meets a target.
+  That refuses the whole table.
 - A refused call leaves your array as it was. A bad storage, target or table size is refused before
   any yield is searched for.
 - A refusal's reason is true of your input, and its index is that of the first bad entry in the

@@ -1,11 +1,12 @@
 // Turns a reliability target into the shortages that a run may have, and rounds its yield.
 
+import ./study { Study }
 import ./tally { Tally }
 import ./units { Volume, max_volume }
-import ./years { Years }
 
 // The demand has to be met in full in at least `met` out of every `out_of` months or water years,
-// over the whole record. So 98 out of 100 is 98%, and 1 out of 1 allows no shortage.
+// over the whole record. So 98 out of 100 is 98%, and 1 out of 1 allows no shortage. A target that
+// counts months counts only those whose share is above 0.
 pub data Reliability {
   met: Int,
   out_of: Int,
@@ -57,10 +58,10 @@ pub fn Reliability.allowed_shortages(self, periods: Size) -> Size {
 // What a target allows in each run of one record.
 pub data Allowance { shortages: Size, counts_years: Bool = false, limit: Volume? = none }
 
-pub fn Reliability.allowance(self, years: Years) -> Allowance {
+pub fn Reliability.allowance(self, study: Study) -> Allowance {
   require @is_valid()
 
-  periods = if @counts_years { years.whole_count } else { years.months }
+  periods = if @counts_years { study.years.whole_count } else { study.asking_months }
   Allowance {
     shortages: @allowed_shortages(periods),
     counts_years: @counts_years,

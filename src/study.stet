@@ -54,11 +54,14 @@ pub type Study {
   pub readonly is_run_once: Bool,
   pub readonly year_start: CalendarMonth,
   pub readonly years: Years,
+  // How many of the record's months have a share above 0.
+  pub readonly asking_months: Size,
 }
   claim @months.size > 0 and @evaporation.size == 12
   claim @is_run_once or @months.size % 12 == 0
   claim every at, month in @months { month.calendar == (@months[0].calendar + at) % 12 }
   claim @years.are_for(@months.size, (@year_start + 12 - @months[0].calendar) % 12, @is_run_once)
+  claim @asking_months == @months.count(month => @season.shares[month.calendar] > 0)
 
 // Checks a site's inputs, and copies them.
 export fn Study.new(inputs: Inputs) -> Study fails Refusal {
@@ -106,6 +109,7 @@ export fn Study.new(inputs: Inputs) -> Study fails Refusal {
   evaporation = read_evaporation(surface, inputs.evaporation)
   year_start = read_year_start(inputs.water_year_start, months[0].calendar)
   years = Years(months.size, (year_start + 12 - months[0].calendar) % 12, inputs.is_run_once)
+  asking_months = months.count(month => season.shares[month.calendar] > 0)
   Study {
     months,
     season,
@@ -114,6 +118,7 @@ export fn Study.new(inputs: Inputs) -> Study fails Refusal {
     is_run_once: inputs.is_run_once,
     year_start,
     years,
+    asking_months,
   }
 }
 

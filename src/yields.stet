@@ -132,7 +132,7 @@ pub fn find_yield(study: Study, dam: Dam, target: Reliability) -> Yield? {
     is_within_inflow(entry, study) and entry.is_consistent(study)
   }
 
-  allowed = target.allowance(study.years)
+  allowed = target.allowance(study)
   prove every draw in 0..=max_volume {
     meets(study, dam, draw, target) == sustains(study, dam, draw, allowed)
   } by {

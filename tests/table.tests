@@ -50,7 +50,7 @@ test "a bad initial volume is refused by its storage's index" {
 
 test "a bad storage is refused before any yield is searched for" {
   // A search would find that the first entry has no largest draw, and refuse that instead.
-  site = Site { ..dry_spell, shares: [1, 0, 0, 0, 0, 0, 0, 0, 0, 0, 0, 0] }
+  site = Site { ..dry_spell, shares: [0, 0, 0, 0, 0, 0, 0, 0, 0, 0, 0, 1] }
   overfull = Storage { capacity: 90, initial: 91 }
   expect site.yields([full(90)], [percent(50)]) fails :unbounded_yield(0)
   expect site.yields([full(90), full(1001)], [percent(50)]) fails :bad_capacity(1)
@@ -66,7 +66,8 @@ test "a yield with no limit is refused by its index in the table, and not in its
 }
 
 test "a refusal leaves the whole table alone" {
-  study = Site { ..dry_spell, shares: [1, 0, 0, 0, 0, 0, 0, 0, 0, 0, 0, 0] }.study()
+  // The first month can supply any draw, which is enough for 50%.
+  study = Site { inflows: [max_volume, 0] }.study()
   targets = [percent(100), percent(50)]
   var table = [blank_yield; 2]
   expect reservoir.fill_yield_table(study, [full(90)], targets, edit table) fails :unbounded_yield(

@@ -181,12 +181,14 @@ test "a target that counts months may have a limit, which a part-year gets all o
 }
 
 test "a limit gives a largest draw to a target that had none" {
-  site = Site { ..from_october, shares: [1, 0, 0, 0, 0, 0, 0, 0, 0, 0, 0, 0] }
-  expect river_yield(site, months(11, 12)) fails :unbounded_yield(0)
-  expect river_yield(site, limited(months(11, 12), max_volume - 100)) fails :unbounded_yield(0)
-  expect river_yield(site, limited(months(11, 12), max_volume - 101)).draw == max_volume - 1
+  // Only the two Januaries ask for water, and the first can supply any draw.
+  inflows = [max_volume] + from_october.inflows[1..]
+  site = Site { ..from_october, inflows, shares: [1, 0, 0, 0, 0, 0, 0, 0, 0, 0, 0, 0] }
+  expect river_yield(site, months(1, 2)) fails :unbounded_yield(0)
+  expect river_yield(site, limited(months(1, 2), max_volume - 100)) fails :unbounded_yield(0)
+  expect river_yield(site, limited(months(1, 2), max_volume - 101)).draw == max_volume - 1
 
-  entry = river_yield(site, limited(months(11, 12), 25))
+  entry = river_yield(site, limited(months(1, 2), 25))
   expect verdict(entry) == (125, "limit")
   expect entry.worst_year == lacks(october_2001, 25)
 }

@@ -13,7 +13,7 @@ import ../tally { worst_year_is_short }
 proof fn lowest_run_decides(study: Study, dam: Dam, draw: Volume, target: Reliability) {
   require target.is_valid()
 
-  spec allowed = target.allowance(study.years)
+  spec allowed = target.allowance(study)
   spec lowest = lowest_run(study, dam, draw)
   claim meets_count(study, dam, draw, target)
     == (counted_shortages(study, lowest, draw, allowed.counts_years) <= allowed.shortages)
@@ -44,7 +44,7 @@ proof fn less_can_be_promised(
   require target.is_valid(), less <= more, meets(study, dam, more, target)
   claim can_promise(study, dam, less, target)
 
-  spec allowed = target.allowance(study.years)
+  spec allowed = target.allowance(study)
   lowest_run_decides(study, dam, more, target)
   drawing_more_never_helps(study, dam, less, more, allowed)
   lowest_run_decides(study, dam, less, target)
