@@ -12,6 +12,8 @@ pub data WorstYear {
   first_month: Int,
   // Its demand less its supply, in cubic metres.
   shortfall: Int,
+  // Whether it goes on in the record's first months, which may be the ones that are short.
+  joins_ends: Bool = false,
 }
 
 pub data Tally { short_months: Int = 0, short_years: Int = 0, worst_year: WorstYear? = none }

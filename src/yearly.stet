@@ -18,6 +18,8 @@ pub data WaterYear {
   supply: Int,
   // The year is short if any of its months is.
   short_months: Int,
+  // Whether it goes past the record's end, and on in the record's first months.
+  joins_ends: Bool = false,
 }
 
 // Whether the year's figures are the totals of these months.

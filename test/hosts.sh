@@ -126,18 +126,39 @@ trace --water-year 11 | diff dist/months.csv -
 
 # By year, it's the months added up, with those before the first November in the last year.
 awk -F, '
-  BEGIN { print "first_month,months,demand,supply,short_months" }
+  BEGIN { print "first_month,months,demand,supply,short_months,last_month" }
   NR > 1 {
     year = substr($1, 1, 4) - (substr($1, 6) + 0 < 11)
     if (year == 2008) year = 2023
     demand[year] += $4; supply[year] += $5; short[year] += $5 < $4
   }
   END {
-    for (y = 2009; y <= 2023; y++) printf "%d-11,12,%d,%d,%d\n", y, demand[y], supply[y], short[y]
+    for (y = 2009; y <= 2023; y++) {
+      printf "%d-11,12,%d,%d,%d,%d-10\n", y, demand[y], supply[y], short[y], y < 2023 ? y + 1 : 2009
+    }
   }' dist/months.csv > dist/years.csv
 trace --water-year 11 --years | diff dist/years.csv -
-test "$(trace --years --once --water-year 11 | cut -d, -f1,2 | sed -n '2p; 3p; $p' | paste -sd' ')" \
-  = "2009-01,10 2009-11,12 2023-11,2"
+trace --years --once --water-year 11 > dist/years.csv
+test "$(cut -d, -f1,2,6 dist/years.csv | sed -n '2p; 3p; $p' | paste -sd' ')" \
+  = "2009-01,10,2009-10 2009-11,12,2010-10 2023-11,2,2023-12"
+
+# Cut off after 2017, the sample's last year from November goes on in 2009, where it's short.
+note="* This year goes on in the record's first months."
+dist/plan --water-year 11 dist/to-2017.csv > dist/yields.txt
+grep -qE '^480000000 +98/100 +237165460 +2 +1 +2017-11\* +27606780 ' dist/yields.txt
+test "$(sed -n '11,$p' dist/yields.txt)" = "$note"
+
+dist/plan --water-year 11 --years dist/to-2017.csv 480000000 237165460 > dist/years.csv
+test "$(tail -n 2 dist/years.csv | paste -sd' ')" \
+  = "2016-11,12,237165465,237165465,0,2017-10 2017-11,12,237165465,209558685,2,2009-10"
+
+# With no such year, there's no mark and no note.
+test "$(entry 98/100 --water-year 11 | cut -d' ' -f4)" = 2017-11
+for arguments in "--water-year 11 hosts/c/sample.csv" "--once --water-year 11 dist/to-2017.csv" \
+  "--water-year 1 dist/to-2017.csv"; do
+  dist/plan $arguments > dist/yields.txt
+  if grep -F '*' dist/yields.txt; then exit 1; fi
+done
 
 # Checks that the planner prints nothing but a refusal with these words.
 expect_refusal() {

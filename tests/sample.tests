@@ -4,6 +4,7 @@ import /src/drought { Drought }
 import /src/reliability { Reliability }
 import /src/study { Storage }
 import /src/surface { AreaRow }
+import /src/tally { WorstYear }
 import ./helpers { Site, full, percent }
 
 const sample_file: [u8] = embed "../hosts/c/sample.csv"
@@ -81,4 +82,32 @@ test "only the months that ask for water earn an allowance" {
 
   yearly = Reliability { ..percent(90), counts_years: true }
   expect summer.yields([dam], [yearly])[0].draw == 243_035_358
+}
+
+fn from_november(last_year: Int) -> Site {
+  Site { ..sample(2009, last_year), water_year_start: 11 }
+}
+
+test "a worst year says whether it joins the record's ends" {
+  joined = from_november(2017).yields([dam], [percent(98)])[0]
+  expect joined.draw == 237_165_460
+  expect joined.worst_year
+    == WorstYear { first_month: month(2017, 11), shortfall: 27_606_780, joins_ends: true }
+
+  inside = from_november(2023).yields([dam], [percent(98)])[0].worst_year
+  expect inside?.first_month == month(2017, 11) and inside?.joins_ends == false
+}
+
+test "only a replay's last year joins the record's ends" {
+  expect from_november(2017).years(dam, 237_165_460).map(year => year.joins_ends)
+    == List.filled(8, false) + [true]
+}
+
+test "no year joins the ends of a record that's run once, or that begins with a water year" {
+  site = each(
+    Site { ..from_november(2017), is_run_once: true },
+    Site { ..from_november(2017), water_year_start: 1 },
+  )
+  expect site.years(dam, 237_165_460).all(year => not year.joins_ends)
+  expect site.yields([dam], [percent(98)])[0].worst_year?.joins_ends == false
 }
