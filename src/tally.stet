@@ -59,6 +59,7 @@ pub spec fn is_worst_year(
 
   if worst_year is some(worst) {
     worst.shortfall > 0
+      and worst.joins_ends == (not study.is_run_once and worst.first_month + 12 > study.months.size)
       and (every year in 0..count { year_shortfall(study, dam, draw, year) <= worst.shortfall })
       and any first in 0..count {
         worst.first_month == study.years.first_month(first)

@@ -31,11 +31,12 @@ pub spec fn WaterYear.adds_up(self, months: [Balance]) -> Bool {
 }
 
 // Whether the year runs from one start of a water year to the next. Only the ends of a record
-// that's run once may cut it short.
+// that's run once may cut it short, and it says so if it goes past the end.
 pub spec fn WaterYear.fits_the_calendar(self, study: Study) -> Bool {
   end = @first_month + @months
   0 <= @first_month < study.months.size
     and 1 <= @months <= 12
+    and @joins_ends == (end > study.months.size)
     and (study.begins_year(@first_month) or (study.is_run_once and @first_month == 0))
     and (study.begins_year(end) or (study.is_run_once and end == study.months.size))
     and every at in @first_month + 1..end { not study.begins_year(at) }
@@ -78,6 +79,7 @@ pub spec fn WaterYear.is_of(self, study: Study, dam: Dam, draw: Volume, year: In
   0 <= year < study.years.count
     and @first_month == study.years.first_month(year)
     and @adds_up(months_of(study, dam, draw, year))
+    and @joins_ends == (@first_month + @months > study.months.size)
 }
 
 // A run that has reached the start of a water year.

@@ -116,6 +116,7 @@ fn plain_years(site: Site, trace: [Balance]) -> List<WaterYear> {
     demand: months.sum(month => month.demand),
     supply: months.sum(month => month.supply),
     short_months: short_months(months),
+    joins_ends: months.size > trace[first_month..].size,
   })
 }
 
@@ -127,8 +128,11 @@ fn expect_plain_years(found: Yield, years: [WaterYear]) {
   expect found.short_years == short.size
 
   worst = short.first_where(year => short.all(other => shortfall(other) <= shortfall(year)))
-  expect found.worst_year
-    == worst.map(year => WorstYear { first_month: year.first_month, shortfall: shortfall(year) })
+  expect found.worst_year == worst.map(year => WorstYear {
+    first_month: year.first_month,
+    shortfall: shortfall(year),
+    joins_ends: year.joins_ends,
+  })
 }
 
 // Whether the trace's last month leads back to its first, as far as droughts go.

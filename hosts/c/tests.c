@@ -304,12 +304,23 @@ typedef struct {
   reservoir_WorstYear worst;
 } Shortages;
 
+static bool is_same_year(reservoir_WaterYear a, reservoir_WaterYear b) {
+  return a.first_month == b.first_month && a.months == b.months && a.demand == b.demand &&
+         a.supply == b.supply && a.short_months == b.short_months && a.joins_ends == b.joins_ends;
+}
+
+static bool is_same_worst_year(reservoir_WorstYear a, reservoir_WorstYear b) {
+  return a.first_month == b.first_month && a.shortfall == b.shortfall &&
+         a.joins_ends == b.joins_ends;
+}
+
 // Replays a draw by water year from May, and checks each year against the months of the trace.
 static Shortages replay_years(const reservoir_Study *study, size_t months,
                               reservoir_Storage storage, int64_t draw) {
   size_t count = (size_t)reservoir_count_water_years(study);
   reservoir_WaterYear *years = malloc(count * sizeof *years);
   EXPECT(years);
+  memset(years, 0xAA, count * sizeof *years);
   reservoir_NothingOrRefusal filled = reservoir_fill_water_years(
     study, &storage, draw, (reservoir_MutableWaterYearSlice){years, count});
   EXPECT(filled.kind == reservoir_NothingOrRefusal_ok);
@@ -327,14 +338,16 @@ static Shortages replay_years(const reservoir_Study *study, size_t months,
       sum.supply += month.supply;
       sum.short_months += month.supply < month.demand;
     } while (at < end && at % 12 != OPENING);
-    EXPECT(memcmp(&years[year], &sum, sizeof sum) == 0);
+    sum.joins_ends = at > months;
+    EXPECT(is_same_year(years[year], sum));
 
     found.short_months += sum.short_months;
     found.short_years += sum.short_months > 0;
     found.whole_years += sum.months == 12;
     if (sum.demand - sum.supply > found.worst.shortfall) {
-      found.worst =
-        (reservoir_WorstYear){.first_month = sum.first_month, .shortfall = sum.demand - sum.supply};
+      found.worst = (reservoir_WorstYear){.first_month = sum.first_month,
+                                          .shortfall = sum.demand - sum.supply,
+                                          .joins_ends = sum.joins_ends};
     }
   }
   EXPECT(at == end);
@@ -373,8 +386,7 @@ static void test_a_long_record_keeps_its_yearly_targets_and_limits(void) {
     EXPECT(keeps_count(target, found, MONTHS) && keeps_limit(target, found));
     EXPECT(yield.short_months == found.short_months && yield.short_years == found.short_years);
     EXPECT(yield.worst_year.is_some == (found.short_years > 0));
-    EXPECT(!yield.worst_year.is_some ||
-           memcmp(&yield.worst_year.value, &found.worst, sizeof found.worst) == 0);
+    EXPECT(!yield.worst_year.is_some || is_same_worst_year(yield.worst_year.value, found.worst));
 
     Shortages above = replay_years(&study, MONTHS, storage, yield.draw + 1);
     EXPECT(yield.is_stopped_by_count == !keeps_count(target, above, MONTHS));

@@ -48,6 +48,7 @@ pub proof fn tally_grows(
     after.worst_year is some(worst)
       and worst.first_month == year.first_month
       and worst.shortfall == year.demand - year.supply
+      and worst.joins_ends == year.joins_ends
   } else {
     after.worst_year == before.worst_year
   }
