@@ -138,7 +138,9 @@ A *water year* begins in the calendar month that you name, or else in the record
 short if any of its months is, and its *shortfall* is its demand less its supply. Years are listed,
 and named, by their first month's index in the record. Where the record's ends cut one:
 - If the record repeats, a run's last months and that same run's first months make one whole year,
-  which is listed last.
+  which is listed last. It has `joins_ends` set, in a replay and as an entry's worst year, since its
+  short months may be at the record's start. The planner's table puts `*` after it, with a note below
+  the rows, and its trace by year gives each year's `last_month`.
 - If it's run once, each *part-year* stands alone, and is treated as a year.
 
 Each target counts months or years, and a table may mix them. A target of 98 out of 100 years allows
@@ -204,7 +206,8 @@ These hold for every input, whether the record repeats or is run once.
   that depth. There the loss is cut, just enough that a fuller reservoir isn't left with less than
   an emptier one (src/loss_rule.stet).
 - Every month is in exactly one water year, and the years follow the calendar from your month. Each
-  year's figures are the totals of its months, and together they add up to the trace's.
+  year's figures are the totals of its months, and together they add up to the trace's. A year says
+  that it joins the record's ends just when it does.
 - A whole water year with no shortage delivers at least the draw, and less than 12 cubic metres
   more. So do any twelve months in a row with no shortage.
 
@@ -220,7 +223,8 @@ These hold for every input, whether the record repeats or is run once.
   refused (src/proofs/steps.stet).
 - If the record repeats, a yield with no short month is no more than the mean yearly inflow.
 - An entry's short months, short years and worst year are those of its yield's trace. It rightly
-  says whether one cubic metre more would break the count, the limit or both.
+  says whether that year joins the record's ends, and whether one cubic metre more would break the
+  count, the limit or both.
 - An entry's drought has the greatest shortfall in the trace at one cubic metre more than the yield,
   and has the earliest first month if several tie. Its three months are inside your record, and are
   in order, counting on past the record's end if it says that it crosses it.

@@ -90,6 +90,10 @@ pub fn Tally.add(edit self, year: WaterYear) {
 
   shortfall = year.demand - year.supply
   if shortfall > @worst_shortfall() {
-    @worst_year = WorstYear { first_month: year.first_month, shortfall }
+    @worst_year = WorstYear {
+      first_month: year.first_month,
+      shortfall,
+      joins_ends: year.joins_ends,
+    }
   }
 }

@@ -117,6 +117,7 @@ pub fn Progress.run_year(edit self, study: Study, dam: Dam, draw: Volume, year: 
     totals.demand += @opening.demand
     totals.supply += @opening.supply
     totals.short_months += @opening.short_months
+    totals.joins_ends = @opening.months > 0
   }
 
   totals
@@ -135,7 +136,7 @@ fn run_months(
   proved require storage == study.storage_after(dam, draw, first)
   claim storage == study.storage_after(dam, draw, end)
   claim result.first_month == first and result.adds_up(study.trace(dam, draw)[first..end])
-  claim result.is_in_range()
+  claim result.is_in_range() and not result.joins_ends
 
   var demand = 0, supply = 0, short_months = 0
   for at in first..end {

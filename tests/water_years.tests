@@ -116,7 +116,7 @@ test "an entry gives its short years, and the worst of them" {
 test "a year that's short at both ends of the record counts once" {
   entry = river_yield(from_october, months(22, 24))
   expect (entry.draw, entry.short_months, entry.short_years) == (1080, 2, 1)
-  expect entry.worst_year == lacks(october_2002, 70)
+  expect entry.worst_year == WorstYear { ..lacks(october_2002, 70), joins_ends: true }
 }
 
 test "if no year is short, there's no worst year" {
@@ -143,7 +143,7 @@ test "where the years begin decides which shortages share one" {
   entry = river_yield(from_october, years(1, 2))
   expect verdict(entry) == (1080, "count")
   expect (entry.short_months, entry.short_years) == (2, 1)
-  expect entry.worst_year == lacks(october_2002, 70)
+  expect entry.worst_year == WorstYear { ..lacks(october_2002, 70), joins_ends: true }
 }
 
 test "a part-year never adds to the allowance, but can use it up" {

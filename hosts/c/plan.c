@@ -144,11 +144,15 @@ static void print_month(const char *before, reservoir_Inflow month) {
   printf("%s%" PRId64 "-%02" PRId64, before, month.year, month.month);
 }
 
+static bool has_joined_year(reservoir_Yield yield) {
+  return yield.worst_year.is_some && yield.worst_year.value.joins_ends;
+}
+
 static void print_year_columns(reservoir_Yield yield, reservoir_InflowSlice record) {
   printf("  %11" PRId64, yield.short_years);
   if (yield.worst_year.is_some) {
     print_month("     ", record.data[yield.worst_year.value.first_month]);
-    printf("  %10" PRId64, yield.worst_year.value.shortfall);
+    printf("%c %10" PRId64, has_joined_year(yield) ? '*' : ' ', yield.worst_year.value.shortfall);
   } else {
     printf("  %10s  %10s", "none", "-");
   }
@@ -179,13 +183,17 @@ static void print_yields(const reservoir_Study *study, reservoir_InflowSlice rec
   printf(" capacity   target  yield/year%s  short%s  critical drought\n",
          options.step.is_some ? "     rounded" : "",
          shows_years ? "  short years  worst year   shortfall  stopped by" : "");
+  bool needs_note = false;
   for (size_t at = 0; at < COUNT(table); at++) {
     reservoir_Reliability target = targets[at % COUNT(targets)];
     printf("%9" PRId64 "  %3" PRId64 "/%" PRId64 "  %10" PRId64,
            storages[at / COUNT(targets)].capacity, target.met, target.out_of, table[at].draw);
     if (options.step.is_some) printf("  %10" PRId64, table[at].rounded_draw);
     printf("  %5" PRId64, table[at].short_months);
-    if (shows_years) print_year_columns(table[at], record);
+    if (shows_years) {
+      print_year_columns(table[at], record);
+      needs_note |= has_joined_year(table[at]);
+    }
 
     reservoir_Drought drought = table[at].drought;
     print_month("  from ", record.data[drought.first_month]);
@@ -194,6 +202,8 @@ static void print_yields(const reservoir_Study *study, reservoir_InflowSlice rec
                 record.data[drought.last_month]);
     puts(drought.crosses_end ? ", across the record's end" : "");
   }
+
+  if (needs_note) puts("* This year goes on in the record's first months.");
 }
 
 static void print_trace(const reservoir_Study *study, reservoir_InflowSlice record,
@@ -229,12 +239,14 @@ static void print_years(const reservoir_Study *study, reservoir_InflowSlice reco
     study, &storage, draw, (reservoir_MutableWaterYearSlice){years, count});
   if (filled.kind == reservoir_NothingOrRefusal_failed) refuse(&filled.failed);
 
-  puts("first_month,months,demand,supply,short_months");
+  puts("first_month,months,demand,supply,short_months,last_month");
   for (size_t at = 0; at < count; at++) {
     reservoir_WaterYear year = years[at];
     print_month("", record.data[year.first_month]);
-    printf(",%" PRId64 ",%" PRId64 ",%" PRId64 ",%" PRId64 "\n", year.months, year.demand,
+    printf(",%" PRId64 ",%" PRId64 ",%" PRId64 ",%" PRId64, year.months, year.demand,
            year.supply, year.short_months);
+    print_month(",", record.data[(size_t)(year.first_month + year.months - 1) % record.size]);
+    putchar('\n');
   }
   free(years);
 }

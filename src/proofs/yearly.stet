@@ -55,7 +55,9 @@ pub proof fn years_add_up_to_the_trace(study: Study, dam: Dam, draw: Volume, yea
   claim have_same_totals(years, study.trace(dam, draw)[first..study.years.first_month(years.size)])
 
   if years.size > 0 {
-    years_add_up_to_the_trace(study, dam, draw, years[..years.size - 1])
+    spec last = years.size - 1
+    years_add_up_to_the_trace(study, dam, draw, years[..last])
+    prove years[last].adds_up(months_of(study, dam, draw, last))
   }
 }
 
