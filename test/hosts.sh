@@ -20,7 +20,7 @@ compile plan
 for record in hosts/c/sample.csv dist/marked.csv; do
   for option in "" --once; do
     dist/plan $option "$record" > dist/yields.txt
-    diff test/sample-yields.txt dist/yields.txt
+    sed '$d' dist/yields.txt | diff test/sample-yields.txt -
   done
 done
 
@@ -146,7 +146,7 @@ test "$(cut -d, -f1,2,6 dist/years.csv | sed -n '2p; 3p; $p' | paste -sd' ')" \
 note="* This year goes on in the record's first months."
 dist/plan --water-year 11 dist/to-2017.csv > dist/yields.txt
 grep -qE '^480000000 +98/100 +237165460 +2 +1 +2017-11\* +27606780 ' dist/yields.txt
-test "$(sed -n '11,$p' dist/yields.txt)" = "$note"
+test "$(sed '1,10d; $d' dist/yields.txt)" = "$note"
 
 dist/plan --water-year 11 --years dist/to-2017.csv 480000000 237165460 > dist/years.csv
 test "$(tail -n 2 dist/years.csv | paste -sd' ')" \
@@ -202,7 +202,7 @@ for options in "--round 500000 $limited" "$limited --round 500000"; do
 done
 
 # It adds one column, and none about years.
-dist/plan --round 5000000 hosts/c/sample.csv > dist/rounded.txt
+dist/plan --round 5000000 hosts/c/sample.csv | sed '$d' > dist/rounded.txt
 cut -c1-30,43- dist/rounded.txt | diff test/sample-yields.txt -
 test "$(awk '{ print $4 }' dist/rounded.txt | paste -sd' ')" = "rounded \
 135000000 155000000 230000000 175000000 190000000 285000000 225000000 245000000 345000000"
@@ -225,3 +225,14 @@ done
 
 expect_refusal "a trace has no yield" --round 5 hosts/c/sample.csv 480000000 1
 expect_refusal "a trace has no yield" --years --round 5 hosts/c/sample.csv 480000000 1
+
+# A table ends by saying what it is, and a trace doesn't.
+last_line() {
+  dist/plan "$@" | tail -n 1
+}
+
+test "$(last_line hosts/c/sample.csv)" = "Record 2009-01 to 2023-12, repeated. Targets count months."
+test "$(last_line --once --years --limit 20000000 dist/to-2017.csv)" = "Record 2009-01 to 2017-12, \
+run once. Targets count years. No water year may lack more than 20000000."
+test "$(trace | tail -n 1 | cut -d, -f1)" = 2023-12
+test "$(trace --years | tail -n 1 | cut -d, -f1)" = 2023-01
