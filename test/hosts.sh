@@ -236,3 +236,21 @@ test "$(last_line --once --years --limit 20000000 dist/to-2017.csv)" = "Record 2
 run once. Targets count years. No water year may lack more than 20000000."
 test "$(trace | tail -n 1 | cut -d, -f1)" = 2023-12
 test "$(trace --years | tail -n 1 | cut -d, -f1)" = 2023-01
+
+# Checks the last line of the table for a record and its span, with every mix of the options.
+expect_last_lines() {
+  for once in "" --once; do for years in "" --years; do for limit in "" 0 1000000000000000; do
+    for others in "" "--water-year 11" "--round 1000"; do
+      case $once in --once) runs="run once" ;; *) runs=repeated ;; esac
+      case $years in --years) periods=years ;; *) periods=months ;; esac
+      line="Record $2, $runs. Targets count $periods."
+      test "$(last_line $once $years ${limit:+--limit $limit} $others "$1")" \
+        = "$line${limit:+ No water year may lack more than $limit.}"
+    done
+  done; done; done
+}
+
+sed -n '1p; /^2010,7,/,/^2018,6,/p' hosts/c/sample.csv > dist/from-july.csv
+expect_last_lines dist/from-july.csv "2010-07 to 2018-06"
+expect_last_lines dist/drought.csv "2015-01 to 2017-12"
+test "$(last_line --once dist/july.csv)" = "Record 2009-07 to 2009-07, run once. Targets count months."
