@@ -13,13 +13,17 @@ dist/plan hosts/c/sample.csv                        # a yield table
 dist/plan hosts/c/sample.csv 480000000 226273127    # a trace, for a capacity and a draw
 dist/plan --once hosts/c/sample.csv                 # either one, with the record run just once
 ```
-These are the largest dam's rows. The sample's dam and inflows are made up, and aren't Cape Town's.
+These are the largest dam's rows, and the line that ends every table to say what it is. The sample's
+dam and inflows are made up, and aren't Cape Town's.
 ```text
  capacity   target  yield/year  short  critical drought
 480000000  100/100   226273127      0  from 2014-11, dry 2018-04, full 2020-09
 480000000   98/100   246748580      3  from 2014-11, dry 2018-01, full 2020-09
 480000000   90/100   347735370     18  from 2009-10, dry 2012-04, full 2021-09
+Record 2009-01 to 2023-12, repeated. Targets count months.
 ```
+That line says `run once` or `years` where those apply, and goes on to give any limit.
+
 Three more options may go before the file's name, in any order with `--once`. With any of them, the
 table also has each entry's short years, its worst year with the shortfall, and what stops it.
 
@@ -180,7 +184,8 @@ yield at 100% is 226 million.
   and overstates it while the level falls. On a shelf that's shallow enough to dry up, the loss is
   cut.
 - **Whole years that are missing from either end can't be noticed,** and nor can any months there if
-  the record is run once. Cut off after 2016, the sample gives 292 million.
+  the record is run once. Cut off after 2016, the sample gives 292 million. So check the dates in the
+  table's last line.
 - **The critical drought is the one with the greatest shortfall.** That changes no yield, but below
   100% it needn't be the longest drought, or the one whose next short month breaks the target.
 
@@ -257,7 +262,8 @@ and the code that passes values to and from C.
 - The sample program. Its table is compared with one that it printed earlier, and it has to refuse
   a file that it can't read in full. It accepts one byte-order mark, at the very start. Its options
   are tried on the sample, and its trace by year is compared with its months added up. Its rounded
-  yields at one step are replayed against their targets.
+  yields at one step are replayed against their targets. Its marks for a drought or a year that goes
+  past the record's end are checked on the sample, and its last line with each mix of the options.
 
 A claim can be misstated, so the tests also compare traces, water years, yields and droughts with a
 plain version, which goes through the runs one by one. It tries every draw on reservoirs of up to 30

@@ -161,6 +161,18 @@ static void print_year_columns(reservoir_Yield yield, reservoir_InflowSlice reco
   printf("  %10s", by_count && by_limit ? "both" : by_count ? "count" : "limit");
 }
 
+// Says what a table's yields rest on, so that a printed one can be told from another.
+static void print_basis(reservoir_InflowSlice record, Options options) {
+  print_month("Record ", record.data[0]);
+  print_month(" to ", record.data[record.size - 1]);
+  printf(", %s. Targets count %s.", options.is_run_once ? "run once" : "repeated",
+         options.counts_years ? "years" : "months");
+  if (options.limit.is_some) {
+    printf(" No water year may lack more than %" PRId64 ".", options.limit.value);
+  }
+  putchar('\n');
+}
+
 static void print_yields(const reservoir_Study *study, reservoir_InflowSlice record,
                          Options options) {
   reservoir_Reliability targets[COUNT(reliabilities)];
@@ -204,6 +216,7 @@ static void print_yields(const reservoir_Study *study, reservoir_InflowSlice rec
   }
 
   if (needs_note) puts("* This year goes on in the record's first months.");
+  print_basis(record, options);
 }
 
 static void print_trace(const reservoir_Study *study, reservoir_InflowSlice record,
