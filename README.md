@@ -169,6 +169,9 @@ The figures are cubic metres a year, for the sample's largest dam unless they sa
 yield at 100% is 226 million.
 - **One run spends the initial storage,** and may end with the reservoir empty. The years 2015 to
   2017 give 271 million that way, from an inflow of 159 million. When they repeat, they give 138.
+- **A low initial volume isn't tried against the worst drought.** It only meets the record's first
+  months, and the reservoir may fill before the drought comes. Begun 10% full, the dam yields 161
+  million. If the same months begin in June 2009, it yields 226 million, just as it does when full.
 - **A target counts months unless you ask for years,** and only a limit bounds how short they are.
   So 98% of months isn't a "1 in 50 years" assurance. At 90% the yield is 348 million, but 5 of the
   15 years are short, and the worst delivers 98 million.

@@ -111,3 +111,12 @@ test "no year joins the ends of a record that's run once, or that begins with a 
   expect site.years(dam, 237_165_460).all(year => not year.joins_ends)
   expect site.yields([dam], [percent(98)])[0].worst_year?.joins_ends == false
 }
+
+test "a low initial volume is only tried against the record's first months" {
+  (site, low) = (sample(2009, 2023), Storage { ..dam, initial: 48_000_000 })
+  expect site.yields([low], [percent(100)])[0].draw == 161_349_070
+
+  june = month(2009, 6)
+  from_june = Site { ..site, inflows: site.inflows[june..] + site.inflows[..june], first_month: 6 }
+  expect from_june.yields([low], [percent(100)])[0].draw == 226_273_127
+}
