@@ -1,14 +1,5 @@
 # Notes
 
-## Open questions about the spec
-- **May a rounded yield be more than the reservoir can supply?** The ticket for round numbers asks
-  for the *nearest* multiple of the step. But SPEC.md and rule 3 say that every reported yield meets
-  its target, and by rule 4 nothing above the exact yield does. The sample's smallest dam yields
-  157,570,710 at 98 out of 100. Its nearest multiple of 5,000,000 is 160,000,000, which has 4 short
-  months where 3 are allowed. So rule 3 is kept: where the nearest multiple is the higher one, the
-  lower is given, here 155,000,000. That is, **a yield is always rounded down.** To have the
-  nearest, the owner would have to exempt the published figure from that rule.
-
 ## Rules that must always hold
 Each holds for a record that repeats, and for one that's run once.
 
@@ -30,7 +21,8 @@ Each holds for a record that repeats, and for one that's run once.
 12. At a yield with a limit, no water year lacks more than that, in any run or across the join of
     two runs.
 13. Every month is in exactly one water year, and the years' figures add up to the trace's exactly.
-14. A rounded yield is a multiple of its step, and is less than one step from the exact yield.
+14. A rounded yield is a multiple of its step, and is less than one step from the exact yield. It's
+    always rounded down, since a published figure has to meet its target.
 15. A step changes nothing else in its entry, and nothing in any other entry.
 16. Where a repeating trace fills the reservoir and ends as it began, the critical drought is the
     worst whole one, wherever the record's ends fall.

@@ -160,7 +160,7 @@ more would break the count, the limit or both.
 Each target may have a *step*, from 1 to 10^15 cubic metres a year. An entry's `rounded_draw` is the
 figure to publish: its yield **rounded down** to a multiple of the step, which may be 0. With no
 step, it's the exact yield. It's never rounded up, even if that multiple is nearer, because any draw
-above the exact yield misses the target. NOTES.md has an open question about that.
+above the exact yield misses the target.
 
 The rest of the entry describes the exact yield, which is what "yield" alone means on this page.
 

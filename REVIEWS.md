@@ -1,4 +1,6 @@
 # Reviews
+Each review describes the commit that it names. Gaps 1, 7, 9 and 10 have since been closed. For gap
+2, a table now gives its record's dates, and README.md warns of gap 11.
 
 ## 2027-01-09, at d683077
 **No bug was found.**
@@ -39,10 +41,7 @@ no answer warns of it. Figures are for the sample's largest dam at 100/100, unle
    90/100 is 236,911,857, and March and April 2018 together lack 28,501,949.
 7. **One run spends the storage.** With `--once`, 2015 to 2017 give 270,796,871, and they give
    137,853,214 when they repeat. The planner's table doesn't say which was asked for.
-8. **Yields are rounded down, and the ticket asks for the nearest multiple.** That's the open
-   question in NOTES.md. The smallest dam's nearest figure at 98/100 with a step of 5,000,000 is
-   160,000,000, which does have 4 short months where 3 are allowed. So the ticket and SPEC.md can't
-   both be kept.
+8. Settled by the owner: a yield is always rounded down. That's rule 14 in NOTES.md.
 
 NOTES.md says that the planner skips blank lines, but it refuses one that's before the heading or
 that holds a space. That gives no wrong answer.
