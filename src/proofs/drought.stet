@@ -19,7 +19,6 @@ pub proof fn worst_is_whole(drought: Drought, trace: [Balance], capacity: Int) {
     } else {
       // These months are carried over, so their drought has them in the trace's second copy.
       prove last < trace.size
-      prove twice[first..=last] == twice[first + trace.size..=last + trace.size]
       lacks_no_more(drought, trace, capacity, first + trace.size, last + trace.size)
     }
   }
