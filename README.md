@@ -91,7 +91,8 @@ int main(void) {
 | `reservoir_fill_water_years` | Fills your array with each water year's totals, from the same run as the trace. |
 | `reservoir_Refusal_message` | Says why a call was refused. Free the text with `reservoir_drop_Text`. |
 
-dist/c/reservoir.h describes each field, and hosts/c/plan.c uses all six calls.
+dist/c/reservoir.h describes each field, and hosts/c/plan.c uses all six calls. Entries and water
+years have padding, so compare them by their fields and not with `memcmp`.
 
 Build the inputs and targets with initializers, as above, so that any field you leave out is zero.
 That means no named month, a target that counts months, no limit and no step. To set them:
@@ -143,8 +144,8 @@ short if any of its months is, and its *shortfall* is its demand less its supply
 and named, by their first month's index in the record. Where the record's ends cut one:
 - If the record repeats, a run's last months and that same run's first months make one whole year,
   which is listed last. It has `joins_ends` set, in a replay and as an entry's worst year, since its
-  short months may be at the record's start. The planner's table puts `*` after it, with a note below
-  the rows, and its trace by year gives each year's `last_month`.
+  short months may be at the record's start. The planner's table puts `*` after it, with a note
+  below the rows, and its trace by year gives each year's `last_month`.
 - If it's run once, each *part-year* stands alone, and is treated as a year.
 
 Each target counts months or years, and a table may mix them. A target of 98 out of 100 years allows
@@ -187,8 +188,8 @@ yield at 100% is 226 million.
   and overstates it while the level falls. On a shelf that's shallow enough to dry up, the loss is
   cut.
 - **Whole years that are missing from either end can't be noticed,** and nor can any months there if
-  the record is run once. Cut off after 2016, the sample gives 292 million. So check the dates in the
-  table's last line.
+  the record is run once. Cut off after 2016, the sample gives 292 million. So check the dates in
+  the table's last line.
 - **The critical drought is the one with the greatest shortfall.** That changes no yield, but below
   100% it needn't be the longest drought, or the one whose next short month breaks the target.
 

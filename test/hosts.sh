@@ -231,7 +231,8 @@ last_line() {
   dist/plan "$@" | tail -n 1
 }
 
-test "$(last_line hosts/c/sample.csv)" = "Record 2009-01 to 2023-12, repeated. Targets count months."
+test "$(last_line hosts/c/sample.csv)" \
+  = "Record 2009-01 to 2023-12, repeated. Targets count months."
 test "$(last_line --once --years --limit 20000000 dist/to-2017.csv)" = "Record 2009-01 to 2017-12, \
 run once. Targets count years. No water year may lack more than 20000000."
 test "$(trace | tail -n 1 | cut -d, -f1)" = 2023-12
@@ -253,4 +254,5 @@ expect_last_lines() {
 sed -n '1p; /^2010,7,/,/^2018,6,/p' hosts/c/sample.csv > dist/from-july.csv
 expect_last_lines dist/from-july.csv "2010-07 to 2018-06"
 expect_last_lines dist/drought.csv "2015-01 to 2017-12"
-test "$(last_line --once dist/july.csv)" = "Record 2009-07 to 2009-07, run once. Targets count months."
+test "$(last_line --once dist/july.csv)" \
+  = "Record 2009-07 to 2009-07, run once. Targets count months."
