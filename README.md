@@ -29,7 +29,7 @@ table also has each entry's short years, its worst year with the shortfall, and 
 
 | Option | What it does |
 |-|-|
-| `--water-year M` | Begins each water year in month M, where January is 1. |
+| `--water-year M` | Begins each water year in month M, where January is 1. A trace is still by month. |
 | `--years` | Makes the targets count years, and prints a trace by water year. |
 | `--limit N` | Lets no water year lack more than N cubic metres. It's refused with a trace. |
 
@@ -190,6 +190,8 @@ yield at 100% is 226 million.
 - **Whole years that are missing from either end can't be noticed,** and nor can any months there if
   the record is run once. Cut off after 2016, the sample gives 292 million. So check the dates in
   the table's last line.
+- **A file that's cut inside its last number can't be noticed.** If the sample loses the end of its
+  last line, 7716000 may be read as 771. The dates are still right, so check that number too.
 - **The critical drought is the one with the greatest shortfall.** That changes no yield, but below
   100% it needn't be the longest drought, or the one whose next short month breaks the target.
 
