@@ -76,6 +76,30 @@ test "a drought across the record's end loses a tie, since its first month is th
     == Drought { first_month: 5, dry_month: 5, last_month: 6, has_refilled: true }
 }
 
+test "a drought crosses the end only if it goes on after the record's last month" {
+  (dry, last_month, crosses_end) = each((10, 11, false), (0, 1, false), (11, 0, true))
+  inflows = List.filled_by(12, at => if at == dry { 50 } else { 200 })
+  entry =
+    Site { inflows, is_run_once: false }.yields([full(10)], [Reliability { met: 1, out_of: 1 }])[0]
+  expect entry.draw == 720
+  expect entry.drought
+    == Drought { first_month: dry, dry_month: dry, last_month, has_refilled: true, crosses_end }
+}
+
+test "with no storage, a short December isn't joined to a short January" {
+  site = Site {
+    inflows: [60, 200, 200, 200, 200, 20, 200, 200, 200, 200, 200, 50],
+    is_run_once: false,
+  }
+
+  entry = site.yields([full(0)], [Reliability { met: 9, out_of: 12, limit: 170 }])[0]
+  expect (entry.draw, entry.is_stopped_by_count, entry.is_stopped_by_limit) == (1200, false, true)
+  expect site.trace(full(0), 1201).map(month => month.demand - month.supply)
+    == [41, 0, 0, 0, 0, 81, 0, 0, 0, 0, 0, 51]
+  expect entry.drought
+    == Drought { first_month: 5, dry_month: 5, last_month: 5, has_refilled: true }
+}
+
 test "the first run may be the lowest" {
   low = Storage { capacity: 120, initial: 30 }
   expect wet_winter.yields([low], [percent(100)])[0].draw == 120

@@ -180,6 +180,23 @@ test "a target that counts months may have a limit, which a part-year gets all o
   expect river_yield(once(from_october), limited(months(21, 24), 45)).draw == 1020
 }
 
+test "a limit and a step work together, in a year that joins the record's ends" {
+  site = Site {
+    inflows: [100, 40, 70] + List.filled(9, 0),
+    shares: [1, 1, 1, 0, 0, 0, 0, 0, 0, 0, 0, 0],
+    is_run_once: false,
+    water_year_start: 2,
+  }
+
+  entry = river_yield(site, Reliability { met: 2, out_of: 3, limit: 20, step: 100 })
+  expect verdict(entry) == (180, "limit")
+  expect (entry.rounded_draw, entry.short_months) == (100, 1)
+  expect entry.worst_year == WorstYear { ..lacks(1, 20), joins_ends: true }
+
+  lenient = river_yield(site, months(1, 100))
+  expect (lenient.draw, lenient.short_months) == (300, 2)
+}
+
 test "a limit gives a largest draw to a target that had none" {
   // Only the two Januaries ask for water, and the first can supply any draw.
   inflows = [max_volume] + from_october.inflows[1..]
