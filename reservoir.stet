@@ -17,7 +17,9 @@ import ./src/yearly {
   WaterYear, are_end_to_end, have_same_totals, replay_years, whole_years_deliver_the_draw,
   years_add_up_to_the_trace, years_follow_the_calendar,
 }
-import ./src/yields { Yield, can_tabulate, is_table, is_table_fault, tabulate }
+import ./src/yield_rule { is_consistent }
+import ./src/yield_table { can_tabulate, is_table, is_table_fault, tabulate }
+import ./src/yields { Yield }
 
 // Finds the yield of each storage at each target. `table` needs one entry for each pair, and gets
 // that of storages[s] and targets[t] at index s * targets.size + t.
@@ -46,7 +48,7 @@ export fn fill_yield_table(
   claim if succeeds { table.all(entry => entry.drought.fits(study.months.size)) }
 
   // A caller can index its record by a worst year too, and always has a reason for the yield.
-  claim if succeeds { table.all(entry => entry.is_consistent(study)) }
+  claim if succeeds { table.all(entry => is_consistent(entry, study)) }
 
   claim if fails refusal {
     match refusal {

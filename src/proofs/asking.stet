@@ -1,4 +1,4 @@
-part of yields
+part of target_rule
 
 import ../runs { shortages_in }
 

@@ -1,4 +1,4 @@
-part of yields
+part of yield_table
 
 // Take two tables whose targets differ only in their steps. Their entries differ only in their
 // rounded yields, and not even in those where the step is the same.

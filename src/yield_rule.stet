@@ -1,0 +1,67 @@
+// States what each field of a yield table's entry has to be.
+
+import ./drought { Drought, goes_round }
+import ./limit_rule { no_year_lacks_more }
+import ./reliability { Reliability }
+import ./runs { lowest_run, shortages }
+import ./study { Dam, Study }
+import ./tally { is_worst_year, short_years_in }
+import ./target_rule { can_promise, meets, meets_count, meets_limit }
+import ./units { Volume, max_volume }
+import ./yields { Yield }
+
+// Whether the entry's draw meets the target, no larger one does, and it says what goes wrong when a
+// cubic metre more is drawn. Its rounded draw has to meet the target too.
+pub spec fn is_yield(entry: Yield, study: Study, dam: Dam, target: Reliability) -> Bool {
+  0 <= entry.draw < max_volume
+    and meets(study, dam, entry.draw, target)
+    and (if target.limit is some(limit) { no_year_lacks_more(study, dam, entry.draw, limit) })
+    and describes(entry, study, lowest_run(study, dam, entry.draw), entry.draw)
+    and (every larger in entry.draw + 1..=max_volume { not meets(study, dam, larger, target) })
+    and entry.is_stopped_by_count == not meets_count(study, dam, entry.draw + 1, target)
+    and entry.is_stopped_by_limit == not meets_limit(study, dam, entry.draw + 1, target)
+    and is_critical(entry.drought, study, lowest_run(study, dam, entry.draw + 1), entry.draw + 1)
+    and is_rounded_to(entry, target.step)
+    and can_promise(study, dam, entry.rounded_draw, target)
+}
+
+// Whether this is the run's worst drought, and isn't one that the record's ends have cut or hidden.
+pub spec fn is_critical(drought: Drought, study: Study, dam: Dam, draw: Volume) -> Bool {
+  trace = study.trace(dam, draw)
+  drought.is_worst_in(trace, dam.capacity, study.is_run_once)
+    and if goes_round(trace, dam.capacity, study.is_run_once) {
+      drought.is_whole_and_worst(trace, dam.capacity)
+    }
+}
+
+// Whether the rounded yield is a multiple of the step and less than one step from the exact yield,
+// or is the exact yield if there's no step.
+spec fn is_rounded_to(entry: Yield, step: Int?) -> Bool {
+  size = step else return entry.rounded_draw == entry.draw
+  size > 0
+    and entry.rounded_draw % size == 0
+    and entry.draw - size < entry.rounded_draw <= entry.draw
+}
+
+// Whether the entry has this run's short months, short years and worst year.
+spec fn describes(entry: Yield, study: Study, dam: Dam, draw: Volume) -> Bool {
+  entry.short_months == shortages(study, dam, draw)
+    and entry.short_years == short_years_in(study, dam, draw, study.years.count)
+    and is_worst_year(entry.worst_year, study, dam, draw, study.years.count)
+}
+
+// Whether the entry names only months of the record, has a worst year just when a year is short,
+// and says that something stops the yield.
+pub spec fn is_consistent(entry: Yield, study: Study) -> Bool {
+  entry.drought.fits(study.months.size)
+    and (entry.worst_year is none) == (entry.short_years == 0)
+    and (if entry.worst_year is some(worst) { 0 <= worst.first_month < study.months.size })
+    and (entry.is_stopped_by_count or entry.is_stopped_by_limit)
+}
+
+// Whether an entry with no short month draws no more than the river brings, if the record repeats.
+pub spec fn is_within_inflow(entry: Yield, study: Study) -> Bool {
+  study.is_run_once
+    or entry.short_months > 0
+    or entry.draw * (study.months.size / 12) <= study.months.sum(month => month.inflow)
+}
