@@ -36,8 +36,7 @@ pub spec fn meets(study: Study, dam: Dam, draw: Volume, target: Reliability) -> 
   meets_count(study, dam, draw, target) and meets_limit(study, dam, draw, target)
 }
 
-// Whether a draw can be published. However it was rounded, it mustn't promise water that isn't
-// there.
+// Whether a draw can be published. Exact or rounded, it mustn't promise water that isn't there.
 pub spec fn can_promise(study: Study, dam: Dam, draw: Int, target: Reliability) -> Bool {
   0 <= draw <= max_volume
     and meets(study, dam, draw, target)

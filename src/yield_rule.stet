@@ -1,7 +1,6 @@
 // States what each field of a yield table's entry has to be.
 
 import ./drought { Drought, goes_round }
-import ./limit_rule { no_year_lacks_more }
 import ./reliability { Reliability }
 import ./runs { lowest_run, shortages }
 import ./study { Dam, Study }
@@ -10,12 +9,11 @@ import ./target_rule { can_promise, meets, meets_count, meets_limit }
 import ./units { Volume, max_volume }
 import ./yields { Yield }
 
-// Whether the entry's draw meets the target, no larger one does, and it says what goes wrong when a
-// cubic metre more is drawn. Its rounded draw has to meet the target too.
+// Whether the entry's draw and its rounded draw can both be promised, no larger draw meets the
+// target, and the entry says what goes wrong when a cubic metre more is drawn.
 pub spec fn is_yield(entry: Yield, study: Study, dam: Dam, target: Reliability) -> Bool {
   0 <= entry.draw < max_volume
-    and meets(study, dam, entry.draw, target)
-    and (if target.limit is some(limit) { no_year_lacks_more(study, dam, entry.draw, limit) })
+    and can_promise(study, dam, entry.draw, target)
     and describes(entry, study, lowest_run(study, dam, entry.draw), entry.draw)
     and (every larger in entry.draw + 1..=max_volume { not meets(study, dam, larger, target) })
     and entry.is_stopped_by_count == not meets_count(study, dam, entry.draw + 1, target)

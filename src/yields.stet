@@ -4,9 +4,8 @@ part proofs/yields
 
 import ./balance { blank_balance }
 import ./drought { Drought, goes_round, worst_drought, worst_is_whole }
-import ./limit_rule { no_year_lacks_more }
 import ./reliability { Reliability }
-import ./runs { find_lowest_run, lowest_run, run, shortages }
+import ./runs { find_lowest_run, run, shortages }
 import ./search { largest_draw }
 import ./study { Dam, Study }
 import ./tally { WorstYear }
@@ -44,32 +43,17 @@ pub fn find_yield(study: Study, dam: Dam, target: Reliability) -> Yield? {
     is_within_inflow(entry, study) and is_consistent(entry, study)
   }
 
+  proof allowance_stands_for_the_target(study, dam, target)
   allowed = target.allowance(study)
-  prove every draw in 0..=max_volume {
-    meets(study, dam, draw, target) == sustains(study, dam, draw, allowed)
-  } by {
-    lowest_run_decides(study, dam, draw, target)
-  }
-
   best = try largest_draw(study, dam, allowed)
-  tally = run(study, find_lowest_run(study, dam, best), best).tally
-  proof worst_year_is_short(study, lowest_run(study, dam, best), best, tally.worst_year)
-  prove if not study.is_run_once and tally.short_months == 0 {
-    best * (study.months.size / 12) <= study.months.sum(month => month.inflow)
-  } by {
-    river_covers_the_draw(study, dam, best)
-  }
-
-  prove if allowed.limit is some(limit) { no_year_lacks_more(study, dam, best, limit) } by {
-    if allowed.limit is some(most) { lowest_run_bounds_every_year(study, dam, best, most) }
-  }
-
   rounded = target.round(best)
-  proof less_can_be_promised(study, dam, rounded, best, target)
+  tally = run(study, find_lowest_run(study, dam, best), best).tally
 
   // The search gave up on this draw at its first fault, which needn't have been its only one.
   lowest = find_lowest_run(study, dam, best + 1)
   too_much = run(study, lowest, best + 1).tally
+
+  proof entry_can_be_trusted(study, dam, target, best, rounded, tally.worst_year)
   proof lowest_run_decides(study, dam, best + 1, target)
   proof no_shortage_is_within(study, lowest, best + 1, allowed)
   Yield {

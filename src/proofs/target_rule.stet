@@ -30,6 +30,16 @@ pub proof fn lowest_run_decides(study: Study, dam: Dam, draw: Volume, target: Re
   }
 }
 
+// So the largest draw for a target's allowance is the largest that meets the target.
+pub proof fn allowance_stands_for_the_target(study: Study, dam: Dam, target: Reliability) {
+  require target.is_valid()
+  claim every draw in 0..=max_volume {
+    meets(study, dam, draw, target) == sustains(study, dam, draw, target.allowance(study))
+  } by {
+    lowest_run_decides(study, dam, draw, target)
+  }
+}
+
 // Rounding down is safe, since every draw below one that meets a target meets it too.
 pub proof fn less_can_be_promised(
   study: Study,

@@ -1,11 +1,39 @@
 part of yields
 
 import ../balance { Balance }
-import ../limit_rule { lowest_run_bounds_every_year }
-import ../runs { lowest_run_holds, no_shortage_is_within, sustains, trace_shows_shortages }
+import ../runs { lowest_run, lowest_run_holds, no_shortage_is_within, trace_shows_shortages }
 import ../study { full_years_deliver_the_draw }
-import ../tally { worst_year_is_short }
-import ../target_rule { less_can_be_promised, lowest_run_decides }
+import ../tally { is_worst_year, short_years_in, worst_year_is_short }
+import ../target_rule {
+  allowance_stands_for_the_target, can_promise, less_can_be_promised, lowest_run_decides,
+}
+
+// What an entry needs to know of a draw that meets its target.
+proof fn entry_can_be_trusted(
+  study: Study,
+  dam: Dam,
+  target: Reliability,
+  draw: Volume,
+  rounded: Volume,
+  worst_year: WorstYear?,
+) {
+  spec lowest = lowest_run(study, dam, draw)
+
+  require target.is_valid(), meets(study, dam, draw, target), rounded <= draw
+  require is_worst_year(worst_year, study, lowest, draw, study.years.count)
+
+  claim can_promise(study, dam, draw, target) and can_promise(study, dam, rounded, target)
+  claim (worst_year is none) == (short_years_in(study, lowest, draw, study.years.count) == 0)
+  claim if not study.is_run_once and shortages(study, lowest, draw) == 0 {
+    draw * (study.months.size / 12) <= study.months.sum(month => month.inflow)
+  } by {
+    river_covers_the_draw(study, dam, draw)
+  }
+
+  less_can_be_promised(study, dam, draw, draw, target)
+  less_can_be_promised(study, dam, rounded, draw, target)
+  worst_year_is_short(study, lowest, draw, worst_year)
+}
 
 // A record that repeats can't keep up a draw that's more than its inflow.
 proof fn river_covers_the_draw(study: Study, dam: Dam, draw: Volume) {
