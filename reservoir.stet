@@ -11,7 +11,7 @@ import ./src/runs {
   trace_shows_shortages,
 }
 import ./src/search { largest_draw }
-import ./src/study { Storage, Study, full_years_deliver_the_draw }
+import ./src/study { Dam, Storage, Study, full_years_deliver_the_draw }
 import ./src/units { Volume, max_volume }
 import ./src/yearly {
   WaterYear, are_end_to_end, have_same_totals, replay_years, whole_years_deliver_the_draw,
@@ -44,10 +44,8 @@ export fn fill_yield_table(
     }
   }
 
-  // A caller can index its record by any of a drought's months.
-  claim if succeeds { table.all(entry => entry.drought.fits(study.months.size)) }
-
-  // A caller can index its record by a worst year too, and always has a reason for the yield.
+  // A caller can index its record by any month that an entry names, and always has a reason for the
+  // yield.
   claim if succeeds { table.all(entry => is_consistent(entry, study)) }
 
   claim if fails refusal {
@@ -68,6 +66,13 @@ export fn fill_yield_table(
 
   // The caller's table isn't touched until every yield has been found.
   table.copy_from(tabulate(study, storages, targets))
+}
+
+// The dam as the run that a trace shows begins.
+spec fn shown_run(study: Study, storage: Storage, draw: Volume) -> Dam {
+  require study.allows(storage)
+
+  lowest_run(study, study.dam_for(storage), draw)
 }
 
 // Replays the record while `draw` cubic metres are asked for each year. `trace` needs one entry for
@@ -134,14 +139,12 @@ export fn fill_trace(study: Study, storage: Storage, draw: Int, edit trace: [Bal
   }
 
   // This is the trace that a yield's drought is picked from.
-  claim if succeeds {
-    trace == study.trace(lowest_run(study, study.dam_for(storage), draw), draw)
-  }
+  claim if succeeds { trace == study.trace(shown_run(study, storage, draw), draw) }
 
   // These are the short months that a yield's target is judged by.
   claim if succeeds {
     trace.count(month => month.supply < month.demand)
-      == shortages(study, lowest_run(study, study.dam_for(storage), draw), draw)
+      == shortages(study, shown_run(study, storage, draw), draw)
   }
 
   dam = study.read_storage(storage, 0)
@@ -185,7 +188,7 @@ export fn fill_water_years(study: Study, storage: Storage, draw: Int, edit years
 
   // Each adds up its own months of the trace, and together they add up all of it.
   claim if succeeds {
-    trace = study.trace(lowest_run(study, study.dam_for(storage), draw), draw)
+    trace = study.trace(shown_run(study, storage, draw), draw)
     have_same_totals(years, trace) and every year in years {
       year.adds_up((trace + trace)[year.first_month..year.first_month + year.months])
     }
@@ -205,9 +208,7 @@ export fn fill_water_years(study: Study, storage: Storage, draw: Int, edit years
 
   // These are the years that a yield's target is judged by.
   claim if succeeds {
-    every at, year in years {
-      year.is_of(study, lowest_run(study, study.dam_for(storage), draw), draw, at)
-    }
+    every at, year in years { year.is_of(study, shown_run(study, storage, draw), draw, at) }
   }
 
   dam = study.read_storage(storage, 0)
