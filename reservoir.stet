@@ -7,8 +7,8 @@ import ./src/balance { Balance }
 import ./src/refusal { Refusal }
 import ./src/reliability { Reliability }
 import ./src/runs {
-  Runs, find_lowest_run, lowest_run, lowest_run_holds, lowest_run_is_lowest, run_after, shortages,
-  trace_shows_shortages,
+  Runs, find_lowest_run, lowest_run, lowest_run_holds, lowest_run_is_lowest, run_after,
+  short_months_in_run, trace_shows_short_months,
 }
 import ./src/search { largest_draw }
 import ./src/study { Dam, Storage, Study, full_years_deliver_the_draw }
@@ -144,7 +144,7 @@ export fn fill_trace(study: Study, storage: Storage, draw: Int, edit trace: [Bal
   // These are the short months that a yield's target is judged by.
   claim if succeeds {
     trace.count(month => month.supply < month.demand)
-      == shortages(study, shown_run(study, storage, draw), draw)
+      == short_months_in_run(study, shown_run(study, storage, draw), draw)
   }
 
   dam = study.read_storage(storage, 0)
@@ -155,7 +155,7 @@ export fn fill_trace(study: Study, storage: Storage, draw: Int, edit trace: [Bal
   study.replay(lowest, checked_draw, edit trace)
 
   // The trace and the search step through the same months, so they count the same shortages.
-  proof trace_shows_shortages(study, lowest, checked_draw, trace)
+  proof trace_shows_short_months(study, lowest, checked_draw, trace)
   proof full_years_deliver_the_draw(study, checked_draw, trace)
   proof lowest_run_holds(study, dam, checked_draw)
   proof lowest_run_is_lowest(study, dam, checked_draw)

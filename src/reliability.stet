@@ -48,7 +48,7 @@ pub spec fn Reliability.is_met(self, short: Int, periods: Int) -> Bool {
 }
 
 // Returns the most months or years that may be short, in a record of this many.
-pub fn Reliability.allowed_shortages(self, periods: Size) -> Size {
+pub fn Reliability.allowed_short_periods(self, periods: Size) -> Size {
   require @is_valid()
   claim every short: Size { @is_met(short, periods) == (short <= result) }
 
@@ -56,14 +56,14 @@ pub fn Reliability.allowed_shortages(self, periods: Size) -> Size {
 }
 
 // What a target allows in each run of one record.
-pub data Allowance { shortages: Size, counts_years: Bool = false, limit: Volume? = none }
+pub data Allowance { short_periods: Size, counts_years: Bool = false, limit: Volume? = none }
 
 pub fn Reliability.allowance(self, study: Study) -> Allowance {
   require @is_valid()
 
   periods = if @counts_years { study.years.whole_count } else { study.asking_months }
   Allowance {
-    shortages: @allowed_shortages(periods),
+    short_periods: @allowed_short_periods(periods),
     counts_years: @counts_years,
     limit: @limit.map(limit => Volume(limit)),
   }
@@ -74,7 +74,7 @@ pub fn Allowance.admits(self, tally: Tally) -> Bool {
 }
 
 pub fn Allowance.admits_count(self, tally: Tally) -> Bool {
-  (if @counts_years { tally.short_years } else { tally.short_months }) <= @shortages
+  (if @counts_years { tally.short_years } else { tally.short_months }) <= @short_periods
 }
 
 pub fn Allowance.admits_shortfall(self, tally: Tally) -> Bool {

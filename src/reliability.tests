@@ -1,5 +1,5 @@
 fn allowed(met: Int, out_of: Int, months: Size) -> Size {
-  Reliability { met, out_of }.allowed_shortages(months)
+  Reliability { met, out_of }.allowed_short_periods(months)
 }
 
 test allowed {

@@ -4,21 +4,22 @@ part proofs/runs
 
 import ./reliability { Allowance }
 import ./study { Dam, Study }
-import ./tally { Tally, is_worst_year, keeps_limit, short_years_in }
+import ./tally { Tally, is_worst_year, keeps_limit, short_years_before_year }
 import ./units { Volume }
 import ./yearly { begin_run }
 
 // How many of the record's first `count` months are short.
-pub spec fn shortages_in(study: Study, dam: Dam, draw: Volume, count: Int) -> Int {
+pub spec fn short_months_before_month(study: Study, dam: Dam, draw: Volume, count: Int) -> Int {
   claim 0 <= result <= max(count, 0)
 
   if not 0 < count <= study.months.size { return 0 }
-  shortages_in(study, dam, draw, count - 1) + Int(study.replayed(dam, draw, count - 1).is_short())
+  short_months_before_month(study, dam, draw, count - 1)
+    + Int(study.replayed(dam, draw, count - 1).is_short())
 }
 
 // How many months of the whole record are short.
-pub spec fn shortages(study: Study, dam: Dam, draw: Volume) -> Int {
-  shortages_in(study, dam, draw, study.months.size)
+pub spec fn short_months_in_run(study: Study, dam: Dam, draw: Volume) -> Int {
+  short_months_before_month(study, dam, draw, study.months.size)
 }
 
 // A number of runs, which unlike an Int in code has no limit.
@@ -51,17 +52,17 @@ pub spec fn lowest_run(study: Study, dam: Dam, draw: Volume) -> Dam {
 }
 
 // How many of a run's months are short, or how many of its water years.
-pub spec fn counted_shortages(study: Study, dam: Dam, draw: Volume, counts_years: Bool) -> Int {
+pub spec fn short_periods_in_run(study: Study, dam: Dam, draw: Volume, counts_years: Bool) -> Int {
   if counts_years {
-    short_years_in(study, dam, draw, study.years.count)
+    short_years_before_year(study, dam, draw, study.years.count)
   } else {
-    shortages(study, dam, draw)
+    short_months_in_run(study, dam, draw)
   }
 }
 
 // Whether one run's shortages are within the allowance.
 pub spec fn is_within(study: Study, dam: Dam, draw: Volume, allowed: Allowance) -> Bool {
-  counted_shortages(study, dam, draw, allowed.counts_years) <= allowed.shortages
+  short_periods_in_run(study, dam, draw, allowed.counts_years) <= allowed.short_periods
     and keeps_limit(study, dam, draw, allowed.limit)
 }
 
@@ -75,8 +76,8 @@ pub data Outcome { end: Volume, tally: Tally }
 
 spec fn Outcome.is_of(self, study: Study, dam: Dam, draw: Volume) -> Bool {
   @end == study.storage_after(dam, draw, study.months.size)
-    and @tally.short_months == shortages(study, dam, draw)
-    and @tally.short_years == short_years_in(study, dam, draw, study.years.count)
+    and @tally.short_months == short_months_in_run(study, dam, draw)
+    and @tally.short_years == short_years_before_year(study, dam, draw, study.years.count)
     and is_worst_year(@tally.worst_year, study, dam, draw, study.years.count)
 }
 
@@ -114,7 +115,7 @@ pub fn try_run(study: Study, dam: Dam, draw: Volume, allowed: Allowance) -> Outc
 pub fn run(study: Study, dam: Dam, draw: Volume) -> Outcome {
   claim result.is_of(study, dam, draw)
 
-  try_run(study, dam, draw, Allowance { shortages: study.months.size }) else never
+  try_run(study, dam, draw, Allowance { short_periods: study.months.size }) else never
 }
 
 // Finds the lowest run without going through the runs before it, of which there may be trillions.

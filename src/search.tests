@@ -5,7 +5,7 @@ import ./surface { AreaRow }
 // Returns the largest draw and its short months, for a reservoir that begins full.
 fn search(site: Site, capacity: Volume, allowed: Size) -> (Int, Int)? {
   (study, dam) = (site.study(), Dam { capacity, initial: capacity })
-  best = try largest_draw(study, dam, Allowance { shortages: allowed })
+  best = try largest_draw(study, dam, Allowance { short_periods: allowed })
   (best, run(study, find_lowest_run(study, dam, best), best).tally.short_months)
 }
 

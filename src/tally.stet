@@ -25,19 +25,19 @@ pub spec fn year_shortfall(study: Study, dam: Dam, draw: Volume, year: Int) -> I
 }
 
 // How many months are short in one water year of a run.
-pub spec fn year_shortages(study: Study, dam: Dam, draw: Volume, year: Int) -> Int {
+pub spec fn short_months_in_year(study: Study, dam: Dam, draw: Volume, year: Int) -> Int {
   if not 0 <= year < study.years.count { return 0 }
   months_of(study, dam, draw, year).count(month => month.supply < month.demand)
 }
 
 // How many months are short in a run's first `count` water years.
-pub spec fn short_months_in(study: Study, dam: Dam, draw: Volume, count: Int) -> Int {
-  range_list(0, count).sum(year => year_shortages(study, dam, draw, year))
+pub spec fn short_months_before_year(study: Study, dam: Dam, draw: Volume, count: Int) -> Int {
+  range_list(0, count).sum(year => short_months_in_year(study, dam, draw, year))
 }
 
 // How many of a run's first `count` water years have a short month.
-pub spec fn short_years_in(study: Study, dam: Dam, draw: Volume, count: Int) -> Int {
-  range_list(0, count).count(year => year_shortages(study, dam, draw, year) > 0)
+pub spec fn short_years_before_year(study: Study, dam: Dam, draw: Volume, count: Int) -> Int {
+  range_list(0, count).count(year => short_months_in_year(study, dam, draw, year) > 0)
 }
 
 // Whether no water year of a run lacks more than the limit, if there is one.
@@ -74,8 +74,8 @@ pub spec fn is_worst_year(
 // Whether this is the tally of a run's first `count` water years.
 pub spec fn Tally.is_of(self, study: Study, dam: Dam, draw: Volume, count: Int) -> Bool {
   0 <= count <= study.years.count
-    and @short_months == short_months_in(study, dam, draw, count)
-    and @short_years == short_years_in(study, dam, draw, count)
+    and @short_months == short_months_before_year(study, dam, draw, count)
+    and @short_years == short_years_before_year(study, dam, draw, count)
     and is_worst_year(@worst_year, study, dam, draw, count)
 }
 

@@ -4,18 +4,21 @@ part proofs/target_rule, proofs/asking
 
 import ./limit_rule { no_year_lacks_more }
 import ./reliability { Reliability }
-import ./runs { Runs, run_after, shortages }
+import ./runs { Runs, run_after, short_months_in_run }
 import ./study { Dam, Study }
-import ./tally { keeps_limit, short_years_in }
+import ./tally { keeps_limit, short_years_before_year }
 import ./units { Volume, max_volume }
 
 // Whether one run has few enough short months, or years, for the target.
 spec fn keeps_count(study: Study, dam: Dam, draw: Volume, target: Reliability) -> Bool {
   if target.counts_years {
-    target.is_met(short_years_in(study, dam, draw, study.years.count), study.years.whole_count)
+    target.is_met(
+      short_years_before_year(study, dam, draw, study.years.count),
+      study.years.whole_count,
+    )
   } else {
     asking = study.months.count(month => study.season.shares[month.calendar] > 0)
-    target.is_met(shortages(study, dam, draw), asking)
+    target.is_met(short_months_in_run(study, dam, draw), asking)
   }
 }
 

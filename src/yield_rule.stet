@@ -2,9 +2,9 @@
 
 import ./drought { Drought, goes_round }
 import ./reliability { Reliability }
-import ./runs { lowest_run, shortages }
+import ./runs { lowest_run, short_months_in_run }
 import ./study { Dam, Study }
-import ./tally { is_worst_year, short_years_in }
+import ./tally { is_worst_year, short_years_before_year }
 import ./target_rule { can_promise, meets, meets_count, meets_limit }
 import ./units { Volume, max_volume }
 import ./yields { Yield }
@@ -43,8 +43,8 @@ spec fn is_rounded_to(entry: Yield, step: Int?) -> Bool {
 
 // Whether the entry has this run's short months, short years and worst year.
 spec fn describes(entry: Yield, study: Study, dam: Dam, draw: Volume) -> Bool {
-  entry.short_months == shortages(study, dam, draw)
-    and entry.short_years == short_years_in(study, dam, draw, study.years.count)
+  entry.short_months == short_months_in_run(study, dam, draw)
+    and entry.short_years == short_years_before_year(study, dam, draw, study.years.count)
     and is_worst_year(entry.worst_year, study, dam, draw, study.years.count)
 }
 

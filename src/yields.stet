@@ -5,7 +5,7 @@ part proofs/yields
 import ./balance { blank_balance }
 import ./drought { Drought, goes_round, worst_drought, worst_is_whole }
 import ./reliability { Reliability }
-import ./runs { find_lowest_run, run, shortages }
+import ./runs { find_lowest_run, run, short_months_in_run }
 import ./search { largest_draw }
 import ./study { Dam, Study }
 import ./tally { WorstYear }
@@ -70,7 +70,7 @@ pub fn find_yield(study: Study, dam: Dam, target: Reliability) -> Yield? {
 
 // The yield itself may have no short month to point to, so this looks at a draw that's too much.
 fn critical_drought(study: Study, dam: Dam, too_much: Volume) -> Drought {
-  proved require shortages(study, dam, too_much) > 0
+  proved require short_months_in_run(study, dam, too_much) > 0
   claim is_critical(result, study, dam, too_much)
 
   var trace = List.filled(study.months.size, blank_balance)

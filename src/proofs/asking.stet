@@ -1,6 +1,6 @@
 part of target_rule
 
-import ../runs { shortages_in }
+import ../runs { short_months_before_month }
 
 // A run keeps a count of months just when enough of those that asked for water got it all. This
 // reads only the trace, so a month in which nothing was wanted can't pass for one that was served.
@@ -24,7 +24,7 @@ proof fn months_with_shares_ask(study: Study, dam: Dam, draw: Volume, count: Int
   spec asked = trace.count(month => month.demand > 0)
   claim asked == study.months[..count].count(month => study.season.shares[month.calendar] > 0)
   claim trace.count(month => month.demand > 0 and month.supply == month.demand)
-    == asked - shortages_in(study, dam, draw, count)
+    == asked - short_months_before_month(study, dam, draw, count)
 
   if count > 0 { months_with_shares_ask(study, dam, draw, count - 1) }
 }

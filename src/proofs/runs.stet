@@ -4,7 +4,8 @@ import ../balance { Balance }
 import ../demand { more_draw_asks_more }
 import ../evaporation { more_leaves_more, more_loses_more }
 import ../tally {
-  short_months_in, short_months_lack, short_years_lack, tally_grows, year_shortages, year_shortfall,
+  short_months_before_year, short_months_lack, short_years_lack, tally_grows, short_months_in_year,
+  year_shortfall,
 }
 import ../yearly { WaterYear, months_of }
 
@@ -21,7 +22,8 @@ pub proof fn more_water_never_hurts(
   require lower.capacity == higher.capacity, lower.initial <= higher.initial
   require less <= more, 0 <= count <= study.months.size
   claim study.storage_after(lower, more, count) <= study.storage_after(higher, less, count)
-  claim shortages_in(study, higher, less, count) <= shortages_in(study, lower, more, count)
+  claim short_months_before_month(study, higher, less, count)
+    <= short_months_before_month(study, lower, more, count)
 
   if count > 0 {
     more_water_never_hurts(study, lower, higher, more, less, count - 1)
@@ -80,7 +82,8 @@ proof fn more_water_helps_each_year(
     year_shortfall(study, higher, less, year) <= year_shortfall(study, lower, more, year)
   }
 
-  claim short_years_in(study, higher, less, count) <= short_years_in(study, lower, more, count)
+  claim short_years_before_year(study, higher, less, count)
+    <= short_years_before_year(study, lower, more, count)
 
   if count > 0 {
     more_water_helps_each_year(study, lower, higher, more, less, count - 1)
@@ -102,8 +105,8 @@ pub proof fn more_water_stays_within(
   allowed: Allowance,
 ) {
   require lower.capacity == higher.capacity, lower.initial <= higher.initial, less <= more
-  claim counted_shortages(study, higher, less, allowed.counts_years)
-    <= counted_shortages(study, lower, more, allowed.counts_years)
+  claim short_periods_in_run(study, higher, less, allowed.counts_years)
+    <= short_periods_in_run(study, lower, more, allowed.counts_years)
   claim if keeps_limit(study, lower, more, allowed.limit) {
     keeps_limit(study, higher, less, allowed.limit)
   }
@@ -258,12 +261,13 @@ pub proof fn no_draw_is_within(study: Study, dam: Dam, allowed: Allowance) {
 
 // A run with no short month is within any allowance.
 pub proof fn no_shortage_is_within(study: Study, dam: Dam, draw: Volume, allowed: Allowance) {
-  claim if shortages(study, dam, draw) == 0 { is_within(study, dam, draw, allowed) }
+  claim if short_months_in_run(study, dam, draw) == 0 { is_within(study, dam, draw, allowed) }
 
-  years_have_every_shortage(study, dam, draw, study.years.count)
-  if shortages(study, dam, draw) == 0 {
+  years_have_every_short_month(study, dam, draw, study.years.count)
+  if short_months_in_run(study, dam, draw) == 0 {
     prove every year in 0..study.years.count {
-      year_shortages(study, dam, draw, year) == 0 and year_shortfall(study, dam, draw, year) == 0
+      short_months_in_year(study, dam, draw, year) == 0
+        and year_shortfall(study, dam, draw, year) == 0
     } by {
       short_years_lack(study, dam, draw, year)
     }
@@ -272,37 +276,37 @@ pub proof fn no_shortage_is_within(study: Study, dam: Dam, draw: Volume, allowed
 
 proof fn no_draw_has_no_shortage(study: Study, dam: Dam, count: Int) {
   require 0 <= count <= study.months.size
-  claim shortages_in(study, dam, 0, count) == 0
+  claim short_months_before_month(study, dam, 0, count) == 0
 
   if count > 0 { no_draw_has_no_shortage(study, dam, count - 1) }
 }
 
 // The search counts the same short months that a trace shows.
-pub proof fn trace_shows_shortages(study: Study, dam: Dam, draw: Volume, trace: [Balance]) {
+pub proof fn trace_shows_short_months(study: Study, dam: Dam, draw: Volume, trace: [Balance]) {
   require trace.size <= study.months.size
   require every at, month in trace { month == study.replayed(dam, draw, at) }
   claim trace.count(month => month.supply < month.demand)
-    == shortages_in(study, dam, draw, trace.size)
+    == short_months_before_month(study, dam, draw, trace.size)
 
   if trace.size > 0 {
-    trace_shows_shortages(study, dam, draw, trace[..trace.size - 1])
+    trace_shows_short_months(study, dam, draw, trace[..trace.size - 1])
   }
 }
 
 // Once the last year has taken in the opening, the years have all of the run's short months.
-proof fn years_have_every_shortage(study: Study, dam: Dam, draw: Volume, count: Int) {
+proof fn years_have_every_short_month(study: Study, dam: Dam, draw: Volume, count: Int) {
   require 0 <= count <= study.years.count
 
   spec trace = study.trace(dam, draw)
   spec first = if count == study.years.count { 0 } else { study.years.first_month(0) }
-  claim short_months_in(study, dam, draw, count)
+  claim short_months_before_year(study, dam, draw, count)
     == trace[first..study.years.first_month(count)].count(month => month.supply < month.demand)
   claim if count == study.years.count {
-    short_months_in(study, dam, draw, count) == shortages(study, dam, draw)
+    short_months_before_year(study, dam, draw, count) == short_months_in_run(study, dam, draw)
   }
 
-  if count > 0 { years_have_every_shortage(study, dam, draw, count - 1) }
-  trace_shows_shortages(study, dam, draw, trace)
+  if count > 0 { years_have_every_short_month(study, dam, draw, count - 1) }
+  trace_shows_short_months(study, dam, draw, trace)
 }
 
 // A run is beyond its allowance if some of its years are. All of them settle it either way.
@@ -317,11 +321,11 @@ proof fn tally_tells(
   require tally.is_of(study, dam, draw, count)
   claim if is_within(study, dam, draw, allowed) { allowed.admits(tally) }
   claim if count == study.years.count {
-    tally.short_months == shortages(study, dam, draw)
+    tally.short_months == short_months_in_run(study, dam, draw)
       and allowed.admits(tally) == is_within(study, dam, draw, allowed)
   }
 
-  years_have_every_shortage(study, dam, draw, study.years.count)
+  years_have_every_short_month(study, dam, draw, study.years.count)
 }
 
 // The whole run is at least as short as its opening.
@@ -329,12 +333,15 @@ proof fn opening_is_part_of_the_run(study: Study, dam: Dam, draw: Volume, openin
   require opening.adds_up(study.trace(dam, draw)[..study.years.first_month(0)])
 
   spec last = study.years.count - 1
-  claim opening.short_months <= shortages(study, dam, draw)
-  claim if opening.short_months > 0 { short_years_in(study, dam, draw, study.years.count) > 0 }
+  claim opening.short_months <= short_months_in_run(study, dam, draw)
+  claim if opening.short_months > 0 {
+    short_years_before_year(study, dam, draw, study.years.count) > 0
+  }
+
   claim opening.demand - opening.supply <= year_shortfall(study, dam, draw, last)
 
   spec trace = study.trace(dam, draw)
-  trace_shows_shortages(study, dam, draw, trace)
+  trace_shows_short_months(study, dam, draw, trace)
   short_months_lack(trace[study.years.first_month(last)..study.years.first_month(last + 1)])
-  prove opening.short_months <= year_shortages(study, dam, draw, last)
+  prove opening.short_months <= short_months_in_year(study, dam, draw, last)
 }

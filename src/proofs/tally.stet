@@ -5,7 +5,8 @@ import ../balance { Balance }
 // A year lacks something just when one of its months is short.
 pub proof fn short_years_lack(study: Study, dam: Dam, draw: Volume, year: Int) {
   claim year_shortfall(study, dam, draw, year) >= 0
-  claim (year_shortfall(study, dam, draw, year) > 0) == (year_shortages(study, dam, draw, year) > 0)
+  claim (year_shortfall(study, dam, draw, year) > 0)
+    == (short_months_in_year(study, dam, draw, year) > 0)
 
   if 0 <= year < study.years.count {
     spec months = months_of(study, dam, draw, year)
@@ -28,7 +29,7 @@ pub proof fn short_months_lack(months: [Balance]) {
 pub proof fn totals_show_shortages(study: Study, dam: Dam, draw: Volume, at: Int, year: WaterYear) {
   require year.is_of(study, dam, draw, at)
   claim year.demand - year.supply == year_shortfall(study, dam, draw, at)
-  claim year.short_months == year_shortages(study, dam, draw, at)
+  claim year.short_months == short_months_in_year(study, dam, draw, at)
 }
 
 // Adding the next year to a run's tally keeps it true.
@@ -61,10 +62,11 @@ pub proof fn tally_grows(
 
 pub proof fn worst_year_is_short(study: Study, dam: Dam, draw: Volume, worst_year: WorstYear?) {
   require is_worst_year(worst_year, study, dam, draw, study.years.count)
-  claim (worst_year is none) == (short_years_in(study, dam, draw, study.years.count) == 0)
+  claim (worst_year is none) == (short_years_before_year(study, dam, draw, study.years.count) == 0)
 
   prove every year in 0..study.years.count {
-    (year_shortfall(study, dam, draw, year) > 0) == (year_shortages(study, dam, draw, year) > 0)
+    (year_shortfall(study, dam, draw, year) > 0)
+      == (short_months_in_year(study, dam, draw, year) > 0)
   } by {
     short_years_lack(study, dam, draw, year)
   }

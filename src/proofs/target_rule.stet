@@ -2,7 +2,7 @@ part of target_rule
 
 import ../limit_rule { lowest_run_bounds_every_year }
 import ../runs {
-  counted_shortages, drawing_more_never_helps, lowest_run, lowest_run_is_lowest,
+  short_periods_in_run, drawing_more_never_helps, lowest_run, lowest_run_is_lowest,
   more_water_stays_within, sustains,
 }
 
@@ -13,7 +13,7 @@ pub proof fn lowest_run_decides(study: Study, dam: Dam, draw: Volume, target: Re
   spec allowed = target.allowance(study)
   spec lowest = lowest_run(study, dam, draw)
   claim meets_count(study, dam, draw, target)
-    == (counted_shortages(study, lowest, draw, allowed.counts_years) <= allowed.shortages)
+    == (short_periods_in_run(study, lowest, draw, allowed.counts_years) <= allowed.short_periods)
   claim meets_limit(study, dam, draw, target) == keeps_limit(study, lowest, draw, allowed.limit)
   claim meets(study, dam, draw, target) == sustains(study, dam, draw, allowed)
 

@@ -1,9 +1,9 @@
 part of yields
 
 import ../balance { Balance }
-import ../runs { lowest_run, lowest_run_holds, no_shortage_is_within, trace_shows_shortages }
+import ../runs { lowest_run, lowest_run_holds, no_shortage_is_within, trace_shows_short_months }
 import ../study { full_years_deliver_the_draw }
-import ../tally { is_worst_year, short_years_in, worst_year_is_short }
+import ../tally { is_worst_year, short_years_before_year, worst_year_is_short }
 import ../target_rule {
   allowance_stands_for_the_target, can_promise, less_can_be_promised, lowest_run_decides,
 }
@@ -23,8 +23,9 @@ proof fn entry_can_be_trusted(
   require is_worst_year(worst_year, study, lowest, draw, study.years.count)
 
   claim can_promise(study, dam, draw, target) and can_promise(study, dam, rounded, target)
-  claim (worst_year is none) == (short_years_in(study, lowest, draw, study.years.count) == 0)
-  claim if not study.is_run_once and shortages(study, lowest, draw) == 0 {
+  claim (worst_year is none)
+    == (short_years_before_year(study, lowest, draw, study.years.count) == 0)
+  claim if not study.is_run_once and short_months_in_run(study, lowest, draw) == 0 {
     draw * (study.months.size / 12) <= study.months.sum(month => month.inflow)
   } by {
     river_covers_the_draw(study, dam, draw)
@@ -37,13 +38,13 @@ proof fn entry_can_be_trusted(
 
 // A record that repeats can't keep up a draw that's more than its inflow.
 proof fn river_covers_the_draw(study: Study, dam: Dam, draw: Volume) {
-  require not study.is_run_once, shortages(study, lowest_run(study, dam, draw), draw) == 0
+  require not study.is_run_once, short_months_in_run(study, lowest_run(study, dam, draw), draw) == 0
   claim draw * (study.months.size / 12) <= study.months.sum(month => month.inflow)
 
   spec lowest = lowest_run(study, dam, draw)
   spec trace = study.trace(lowest, draw)
   lowest_run_holds(study, dam, draw)
-  trace_shows_shortages(study, lowest, draw, trace)
+  trace_shows_short_months(study, lowest, draw, trace)
   full_years_deliver_the_draw(study, draw, trace)
   years_add_up(trace, draw, study.months.size / 12)
   supply_comes_from_somewhere(study, lowest, draw, trace, study.months.size)
