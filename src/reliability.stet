@@ -43,19 +43,21 @@ pub fn Reliability.round(self, draw: Volume) -> Volume {
   draw - draw % step
 }
 
-pub spec fn Reliability.is_met(self, short: Int, periods: Int) -> Bool {
+// Whether enough of this many months, or years, are left when `short` of them are short.
+pub spec fn Reliability.count_is_kept(self, short: Int, periods: Int) -> Bool {
   (periods - short) * @out_of >= periods * @met
 }
 
 // Returns the most months or years that may be short, in a record of this many.
 pub fn Reliability.allowed_short_periods(self, periods: Size) -> Size {
   require @is_valid()
-  claim every short: Size { @is_met(short, periods) == (short <= result) }
+  claim every short: Size { @count_is_kept(short, periods) == (short <= result) }
 
   periods.mul_div(@out_of - @met, @out_of, :floor) else never
 }
 
-// What a target allows in each run of one record.
+// What a target allows in each run of one record. A period is a month, or a water year if the
+// target counts years. target_rule.stet says how an allowance stands in for its target.
 pub data Allowance { short_periods: Size, counts_years: Bool = false, limit: Volume? = none }
 
 pub fn Reliability.allowance(self, study: Study) -> Allowance {

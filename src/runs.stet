@@ -4,17 +4,17 @@ part proofs/runs
 
 import ./reliability { Allowance }
 import ./study { Dam, Study }
-import ./tally { Tally, is_worst_year, keeps_limit, short_years_before_year }
+import ./tally { Tally, is_worst_year, run_keeps_limit, short_years_before_year }
 import ./units { Volume }
 import ./yearly { begin_run }
 
-// How many of the record's first `count` months are short.
-pub spec fn short_months_before_month(study: Study, dam: Dam, draw: Volume, count: Int) -> Int {
-  claim 0 <= result <= max(count, 0)
+// How many of a run's months are short, before the one at index `month`.
+pub spec fn short_months_before_month(study: Study, dam: Dam, draw: Volume, month: Int) -> Int {
+  claim 0 <= result <= max(month, 0)
 
-  if not 0 < count <= study.months.size { return 0 }
-  short_months_before_month(study, dam, draw, count - 1)
-    + Int(study.replayed(dam, draw, count - 1).is_short())
+  if not 0 < month <= study.months.size { return 0 }
+  short_months_before_month(study, dam, draw, month - 1)
+    + Int(study.replayed(dam, draw, month - 1).is_short())
 }
 
 // How many months of the whole record are short.
@@ -61,14 +61,19 @@ pub spec fn short_periods_in_run(study: Study, dam: Dam, draw: Volume, counts_ye
 }
 
 // Whether one run's shortages are within the allowance.
-pub spec fn is_within(study: Study, dam: Dam, draw: Volume, allowed: Allowance) -> Bool {
+pub spec fn run_is_admitted(study: Study, dam: Dam, draw: Volume, allowed: Allowance) -> Bool {
   short_periods_in_run(study, dam, draw, allowed.counts_years) <= allowed.short_periods
-    and keeps_limit(study, dam, draw, allowed.limit)
+    and run_keeps_limit(study, dam, draw, allowed.limit)
 }
 
 // Whether the lowest run is within the allowance. No other run is worse.
-pub spec fn sustains(study: Study, dam: Dam, draw: Volume, allowed: Allowance) -> Bool {
-  is_within(study, lowest_run(study, dam, draw), draw, allowed)
+pub spec fn lowest_run_is_admitted(
+  study: Study,
+  dam: Dam,
+  draw: Volume,
+  allowed: Allowance,
+) -> Bool {
+  run_is_admitted(study, lowest_run(study, dam, draw), draw, allowed)
 }
 
 // The storage that a run ended with, and its shortages.
@@ -83,7 +88,7 @@ spec fn Outcome.is_of(self, study: Study, dam: Dam, draw: Volume) -> Bool {
 
 // Runs the record once. Returns none as soon as a year takes it beyond the allowance.
 pub fn try_run(study: Study, dam: Dam, draw: Volume, allowed: Allowance) -> Outcome? {
-  claim (result is not none) == is_within(study, dam, draw, allowed)
+  claim (result is not none) == run_is_admitted(study, dam, draw, allowed)
   claim if result is some(outcome) { outcome.is_of(study, dam, draw) }
 
   var progress = begin_run(study, dam, draw), tally = Tally {}

@@ -1,9 +1,9 @@
-// Finds the largest draw that a reservoir can sustain.
+// Finds the largest draw whose lowest run an allowance admits.
 
 part proofs/search
 
 import ./reliability { Allowance }
-import ./runs { lowest_run, run, sustains, try_run }
+import ./runs { lowest_run, run, lowest_run_is_admitted, try_run }
 import ./study { Dam, Study }
 import ./units { Volume, max_volume }
 
@@ -19,7 +19,7 @@ fn try_draw(study: Study, dam: Dam, draw: Volume, allowed: Allowance, edit start
   proved require starts.are_enough(study, dam, allowed)
   proved require not study.is_run_once or starts.high == dam.initial
   claim starts.are_enough(study, dam, allowed)
-  claim result == sustains(study, dam, draw, allowed)
+  claim result == lowest_run_is_admitted(study, dam, draw, allowed)
   claim if study.is_run_once { starts == old starts }
 
   proof one_run_tells(study, dam, draw, allowed, starts.high)
@@ -41,10 +41,10 @@ fn try_draw(study: Study, dam: Dam, draw: Volume, allowed: Allowance, edit start
     proof one_run_tells(study, dam, draw, allowed, start)
     proof run_points_to_lowest(study, dam, draw, start)
     outcome = run(study, dam.starting_at(start), draw)
-    (falls, is_met) = (outcome.end < start, allowed.admits(outcome.tally))
+    (falls, is_admitted) = (outcome.end < start, allowed.admits(outcome.tally))
 
     // A start that's only too low, or only too high, leaves the draw open but halves the starts.
-    match (falls, is_met) {
+    match (falls, is_admitted) {
       (false, true) => return true
       (true, false) => return false
       (false, false) => starts.low = start
@@ -62,11 +62,13 @@ fn try_draw(study: Study, dam: Dam, draw: Volume, allowed: Allowance, edit start
 // max_volume does, since the answer would then be the library's limit and not the reservoir's.
 pub fn largest_draw(study: Study, dam: Dam, allowed: Allowance) -> Volume? {
   claim terminates
-  claim (result is none) == sustains(study, dam, max_volume, allowed)
+  claim (result is none) == lowest_run_is_admitted(study, dam, max_volume, allowed)
   claim if result is some(best) {
     best < max_volume
-      and sustains(study, dam, best, allowed)
-      and every larger in best + 1..=max_volume { not sustains(study, dam, larger, allowed) }
+      and lowest_run_is_admitted(study, dam, best, allowed)
+      and every larger in best + 1..=max_volume {
+        not lowest_run_is_admitted(study, dam, larger, allowed)
+      }
   }
 
   proof initial_is_high_enough(study, dam, allowed)
@@ -74,20 +76,22 @@ pub fn largest_draw(study: Study, dam: Dam, allowed: Allowance) -> Volume? {
   if try_draw(study, dam, max_volume, allowed, edit starts) { return none }
 
   // Starting from max_volume costs little, since a draw that's far too large fails early.
-  proof no_draw_is_within(study, lowest_run(study, dam, 0), allowed)
+  proof zero_draw_is_admitted(study, lowest_run(study, dam, 0), allowed)
   var best: Volume = 0, too_much: Volume = max_volume
   while too_much - best > 1 {
     decreases too_much - best
-    invariant best < too_much and not sustains(study, dam, too_much, allowed)
+    invariant best < too_much and not lowest_run_is_admitted(study, dam, too_much, allowed)
 
     // The yield is at least `best`, and less than `too_much`.
-    invariant sustains(study, dam, best, allowed)
+    invariant lowest_run_is_admitted(study, dam, best, allowed)
 
     draw = (best + too_much) / 2
     if try_draw(study, dam, draw, allowed, edit starts) { best = draw } else { too_much = draw }
   }
 
-  prove every larger in too_much..=max_volume { not sustains(study, dam, larger, allowed) } by {
+  prove every larger in too_much..=max_volume {
+    not lowest_run_is_admitted(study, dam, larger, allowed)
+  } by {
     drawing_more_never_helps(study, dam, too_much, larger, allowed)
   }
 

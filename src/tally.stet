@@ -30,18 +30,18 @@ pub spec fn short_months_in_year(study: Study, dam: Dam, draw: Volume, year: Int
   months_of(study, dam, draw, year).count(month => month.supply < month.demand)
 }
 
-// How many months are short in a run's first `count` water years.
-pub spec fn short_months_before_year(study: Study, dam: Dam, draw: Volume, count: Int) -> Int {
-  range_list(0, count).sum(year => short_months_in_year(study, dam, draw, year))
+// How many months are short in the water years that a run lists before this one.
+pub spec fn short_months_before_year(study: Study, dam: Dam, draw: Volume, year: Int) -> Int {
+  range_list(0, year).sum(earlier => short_months_in_year(study, dam, draw, earlier))
 }
 
-// How many of a run's first `count` water years have a short month.
-pub spec fn short_years_before_year(study: Study, dam: Dam, draw: Volume, count: Int) -> Int {
-  range_list(0, count).count(year => short_months_in_year(study, dam, draw, year) > 0)
+// How many of those years have a short month.
+pub spec fn short_years_before_year(study: Study, dam: Dam, draw: Volume, year: Int) -> Int {
+  range_list(0, year).count(earlier => short_months_in_year(study, dam, draw, earlier) > 0)
 }
 
 // Whether no water year of a run lacks more than the limit, if there is one.
-pub spec fn keeps_limit(study: Study, dam: Dam, draw: Volume, limit: Int?) -> Bool {
+pub spec fn run_keeps_limit(study: Study, dam: Dam, draw: Volume, limit: Int?) -> Bool {
   most = limit else return true
   every year in 0..study.years.count { year_shortfall(study, dam, draw, year) <= most }
 }

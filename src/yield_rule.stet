@@ -5,7 +5,7 @@ import ./reliability { Reliability }
 import ./runs { lowest_run, short_months_in_run }
 import ./study { Dam, Study }
 import ./tally { is_worst_year, short_years_before_year }
-import ./target_rule { can_promise, meets, meets_count, meets_limit }
+import ./target_rule { can_promise, every_run_meets, every_run_keeps_count, every_run_keeps_limit }
 import ./units { Volume, max_volume }
 import ./yields { Yield }
 
@@ -15,9 +15,11 @@ pub spec fn is_yield(entry: Yield, study: Study, dam: Dam, target: Reliability) 
   0 <= entry.draw < max_volume
     and can_promise(study, dam, entry.draw, target)
     and describes(entry, study, lowest_run(study, dam, entry.draw), entry.draw)
-    and (every larger in entry.draw + 1..=max_volume { not meets(study, dam, larger, target) })
-    and entry.is_stopped_by_count == not meets_count(study, dam, entry.draw + 1, target)
-    and entry.is_stopped_by_limit == not meets_limit(study, dam, entry.draw + 1, target)
+    and (every larger in entry.draw + 1..=max_volume {
+      not every_run_meets(study, dam, larger, target)
+    })
+    and entry.is_stopped_by_count == not every_run_keeps_count(study, dam, entry.draw + 1, target)
+    and entry.is_stopped_by_limit == not every_run_keeps_limit(study, dam, entry.draw + 1, target)
     and is_critical(entry.drought, study, lowest_run(study, dam, entry.draw + 1), entry.draw + 1)
     and is_rounded_to(entry, target.step)
     and can_promise(study, dam, entry.rounded_draw, target)

@@ -5,7 +5,7 @@ part proofs/steps
 import ./refusal { Refusal }
 import ./reliability { Reliability }
 import ./study { Dam, Storage, Study }
-import ./target_rule { meets }
+import ./target_rule { every_run_meets }
 import ./units { max_volume }
 import ./yield_rule { is_consistent, is_within_inflow, is_yield }
 import ./yields { Yield, find_yield }
@@ -13,8 +13,9 @@ import ./yields { Yield, find_yield }
 // Whether every storage and target is valid, and every pair of them has a largest draw.
 pub spec fn can_tabulate(study: Study, storages: [Storage], targets: [Reliability]) -> Bool {
   targets.all(target => target.is_in_range()) and every storage in storages {
-    study.allows(storage)
-      and every target in targets { not meets(study, study.dam_for(storage), max_volume, target) }
+    study.allows(storage) and every target in targets {
+      not every_run_meets(study, study.dam_for(storage), max_volume, target)
+    }
   }
 }
 
@@ -46,8 +47,9 @@ pub spec fn is_table_fault(
     :unbounded_yield(at) => any s, storage in storages {
       can_tabulate(study, storages[..s], targets)
         and study.allows(storage)
-        and (targets.find_where(target => meets(study, study.dam_for(storage), max_volume, target))
-          == at - s * targets.size)
+        and (targets.find_where(
+          target => every_run_meets(study, study.dam_for(storage), max_volume, target)
+        ) == at - s * targets.size)
     }
     else => false
   }

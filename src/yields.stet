@@ -9,7 +9,7 @@ import ./runs { find_lowest_run, run, short_months_in_run }
 import ./search { largest_draw }
 import ./study { Dam, Study }
 import ./tally { WorstYear }
-import ./target_rule { meets }
+import ./target_rule { every_run_meets }
 import ./units { Volume, max_volume }
 import ./yield_rule { is_consistent, is_critical, is_within_inflow, is_yield }
 
@@ -37,7 +37,7 @@ pub data Yield {
 // Returns none if even max_volume meets the target.
 pub fn find_yield(study: Study, dam: Dam, target: Reliability) -> Yield? {
   require target.is_valid()
-  claim (result is none) == meets(study, dam, max_volume, target)
+  claim (result is none) == every_run_meets(study, dam, max_volume, target)
   claim if result is some(entry) { is_yield(entry, study, dam, target) }
   claim if result is some(entry) {
     is_within_inflow(entry, study) and is_consistent(entry, study)
@@ -55,7 +55,7 @@ pub fn find_yield(study: Study, dam: Dam, target: Reliability) -> Yield? {
 
   proof entry_can_be_trusted(study, dam, target, best, rounded, tally.worst_year)
   proof lowest_run_decides(study, dam, best + 1, target)
-  proof no_shortage_is_within(study, lowest, best + 1, allowed)
+  proof full_supply_is_admitted(study, lowest, best + 1, allowed)
   Yield {
     draw: best,
     short_months: tally.short_months,

@@ -10,7 +10,7 @@ pub proof fn only_months_that_ask_count(study: Study, dam: Dam, draw: Volume, ta
   spec trace = study.trace(dam, draw)
   spec asked = trace.count(month => month.demand > 0)
   spec served = trace.count(month => month.demand > 0 and month.supply == month.demand)
-  claim keeps_count(study, dam, draw, target) == (served * target.out_of >= asked * target.met)
+  claim run_keeps_count(study, dam, draw, target) == (served * target.out_of >= asked * target.met)
 
   months_with_shares_ask(study, dam, draw, study.months.size)
 }

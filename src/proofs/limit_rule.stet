@@ -1,12 +1,12 @@
 part of limit_rule
 
 import ../runs { lowest_run, lowest_run_is_lowest, more_water_lacks_less }
-import ../tally { keeps_limit, short_months_lack, year_shortfall }
+import ../tally { run_keeps_limit, short_months_lack, year_shortfall }
 
 // A limit that the lowest run keeps holds across the join of any two runs, though the lowest run's
 // last year ends with its own first months. That's because no month of any run lacks more.
 pub proof fn lowest_run_bounds_every_year(study: Study, dam: Dam, draw: Volume, limit: Volume) {
-  require keeps_limit(study, lowest_run(study, dam, draw), draw, limit)
+  require run_keeps_limit(study, lowest_run(study, dam, draw), draw, limit)
   claim no_year_lacks_more(study, dam, draw, limit)
 
   lowest_run_is_lowest(study, dam, draw)
@@ -37,7 +37,7 @@ proof fn year_is_bounded(
 ) {
   require lowest.capacity == this.capacity, lowest.capacity == next.capacity
   require lowest.initial <= this.initial, lowest.initial <= next.initial
-  require keeps_limit(study, lowest, draw, limit)
+  require run_keeps_limit(study, lowest, draw, limit)
   require -11 <= first < study.months.size, study.begins_year(first)
 
   spec months = study.trace(this, draw)

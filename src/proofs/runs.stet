@@ -96,7 +96,7 @@ proof fn more_water_helps_each_year(
 }
 
 // So it's within any allowance that the other run is.
-pub proof fn more_water_stays_within(
+pub proof fn more_water_stays_admitted(
   study: Study,
   lower: Dam,
   higher: Dam,
@@ -107,11 +107,13 @@ pub proof fn more_water_stays_within(
   require lower.capacity == higher.capacity, lower.initial <= higher.initial, less <= more
   claim short_periods_in_run(study, higher, less, allowed.counts_years)
     <= short_periods_in_run(study, lower, more, allowed.counts_years)
-  claim if keeps_limit(study, lower, more, allowed.limit) {
-    keeps_limit(study, higher, less, allowed.limit)
+  claim if run_keeps_limit(study, lower, more, allowed.limit) {
+    run_keeps_limit(study, higher, less, allowed.limit)
   }
 
-  claim if is_within(study, lower, more, allowed) { is_within(study, higher, less, allowed) }
+  claim if run_is_admitted(study, lower, more, allowed) {
+    run_is_admitted(study, higher, less, allowed)
+  }
 
   more_water_never_hurts(study, lower, higher, more, less, study.months.size)
   more_water_helps_each_year(study, lower, higher, more, less, study.years.count)
@@ -243,25 +245,27 @@ pub proof fn drawing_more_never_helps(
 ) {
   require less <= more
   claim lowest_run(study, dam, more).initial <= lowest_run(study, dam, less).initial
-  claim if sustains(study, dam, more, allowed) { sustains(study, dam, less, allowed) }
+  claim if lowest_run_is_admitted(study, dam, more, allowed) {
+    lowest_run_is_admitted(study, dam, less, allowed)
+  }
 
   spec lower = lowest_run(study, dam, more)
   lowest_run_holds(study, dam, more)
   more_water_never_hurts(study, lower, lower, more, less, study.months.size)
   lowest_is_above(study, dam, less, lower.initial)
-  more_water_stays_within(study, lower, lowest_run(study, dam, less), more, less, allowed)
+  more_water_stays_admitted(study, lower, lowest_run(study, dam, less), more, less, allowed)
 }
 
-pub proof fn no_draw_is_within(study: Study, dam: Dam, allowed: Allowance) {
-  claim is_within(study, dam, 0, allowed)
+pub proof fn zero_draw_is_admitted(study: Study, dam: Dam, allowed: Allowance) {
+  claim run_is_admitted(study, dam, 0, allowed)
 
-  no_draw_has_no_shortage(study, dam, study.months.size)
-  no_shortage_is_within(study, dam, 0, allowed)
+  zero_draw_is_never_short(study, dam, study.months.size)
+  full_supply_is_admitted(study, dam, 0, allowed)
 }
 
 // A run with no short month is within any allowance.
-pub proof fn no_shortage_is_within(study: Study, dam: Dam, draw: Volume, allowed: Allowance) {
-  claim if short_months_in_run(study, dam, draw) == 0 { is_within(study, dam, draw, allowed) }
+pub proof fn full_supply_is_admitted(study: Study, dam: Dam, draw: Volume, allowed: Allowance) {
+  claim if short_months_in_run(study, dam, draw) == 0 { run_is_admitted(study, dam, draw, allowed) }
 
   years_have_every_short_month(study, dam, draw, study.years.count)
   if short_months_in_run(study, dam, draw) == 0 {
@@ -274,11 +278,11 @@ pub proof fn no_shortage_is_within(study: Study, dam: Dam, draw: Volume, allowed
   }
 }
 
-proof fn no_draw_has_no_shortage(study: Study, dam: Dam, count: Int) {
+proof fn zero_draw_is_never_short(study: Study, dam: Dam, count: Int) {
   require 0 <= count <= study.months.size
   claim short_months_before_month(study, dam, 0, count) == 0
 
-  if count > 0 { no_draw_has_no_shortage(study, dam, count - 1) }
+  if count > 0 { zero_draw_is_never_short(study, dam, count - 1) }
 }
 
 // The search counts the same short months that a trace shows.
@@ -319,10 +323,10 @@ proof fn tally_tells(
   allowed: Allowance,
 ) {
   require tally.is_of(study, dam, draw, count)
-  claim if is_within(study, dam, draw, allowed) { allowed.admits(tally) }
+  claim if run_is_admitted(study, dam, draw, allowed) { allowed.admits(tally) }
   claim if count == study.years.count {
     tally.short_months == short_months_in_run(study, dam, draw)
-      and allowed.admits(tally) == is_within(study, dam, draw, allowed)
+      and allowed.admits(tally) == run_is_admitted(study, dam, draw, allowed)
   }
 
   years_have_every_short_month(study, dam, draw, study.years.count)

@@ -1,26 +1,28 @@
 part of search
 
 import ../runs {
-  drawing_more_never_helps, is_within, more_water_stays_within, next_run, no_draw_is_within,
-  run_points_to_lowest,
+  drawing_more_never_helps, run_is_admitted, more_water_stays_admitted, next_run,
+  zero_draw_is_admitted, run_points_to_lowest,
 }
 
 spec fn Starts.are_enough(self, study: Study, dam: Dam, allowed: Allowance) -> Bool {
   is_low_enough(@low, study, dam, allowed) and is_high_enough(@high, study, dam, allowed)
 }
 
-// Whether no draw that can be sustained has a run that begins below `start`.
+// Whether no draw that's admitted has a run that begins below `start`.
 spec fn is_low_enough(start: Volume, study: Study, dam: Dam, allowed: Allowance) -> Bool {
   every draw in 0..=max_volume {
-    if sustains(study, dam, draw, allowed) { start <= lowest_run(study, dam, draw).initial }
+    if lowest_run_is_admitted(study, dam, draw, allowed) {
+      start <= lowest_run(study, dam, draw).initial
+    }
   }
 }
 
-// Whether every draw that can be sustained is within the allowance in a run from `start`.
+// Whether every draw that's admitted is admitted in a run from `start`.
 spec fn is_high_enough(start: Volume, study: Study, dam: Dam, allowed: Allowance) -> Bool {
   start <= dam.initial and every draw in 0..=max_volume {
-    if sustains(study, dam, draw, allowed) {
-      is_within(study, dam.starting_at(start), draw, allowed)
+    if lowest_run_is_admitted(study, dam, draw, allowed) {
+      run_is_admitted(study, dam.starting_at(start), draw, allowed)
     }
   }
 }
@@ -31,19 +33,19 @@ proof fn one_run_tells(study: Study, dam: Dam, draw: Volume, allowed: Allowance,
 
   spec tried = dam.starting_at(start)
   spec falls = next_run(study, tried, draw).initial < start
-  spec is_met = is_within(study, tried, draw, allowed)
-  claim if is_met and not falls { sustains(study, dam, draw, allowed) }
-  claim if falls and not is_met { not sustains(study, dam, draw, allowed) }
-  claim if not falls and not is_met { is_low_enough(start, study, dam, allowed) }
-  claim if falls and is_met { is_high_enough(start, study, dam, allowed) }
+  spec is_admitted = run_is_admitted(study, tried, draw, allowed)
+  claim if is_admitted and not falls { lowest_run_is_admitted(study, dam, draw, allowed) }
+  claim if falls and not is_admitted { not lowest_run_is_admitted(study, dam, draw, allowed) }
+  claim if not falls and not is_admitted { is_low_enough(start, study, dam, allowed) }
+  claim if falls and is_admitted { is_high_enough(start, study, dam, allowed) }
 
   spec lowest = lowest_run(study, dam, draw)
   run_points_to_lowest(study, dam, draw, start)
   compare_runs(study, lowest, tried, draw, draw, allowed)
   prove every other in 0..=max_volume {
-    if sustains(study, dam, other, allowed) {
-      (if not falls and not is_met { start <= lowest_run(study, dam, other).initial })
-        and (if falls and is_met { is_within(study, tried, other, allowed) })
+    if lowest_run_is_admitted(study, dam, other, allowed) {
+      (if not falls and not is_admitted { start <= lowest_run(study, dam, other).initial })
+        and (if falls and is_admitted { run_is_admitted(study, tried, other, allowed) })
     }
   } by {
     if other <= draw {
@@ -68,20 +70,24 @@ proof fn compare_runs(
   allowed: Allowance,
 ) {
   require a.capacity == b.capacity
-  claim if a.initial <= b.initial and a_draw >= b_draw and is_within(study, a, a_draw, allowed) {
-    is_within(study, b, b_draw, allowed)
+  claim if a.initial <= b.initial
+      and a_draw >= b_draw
+      and run_is_admitted(study, a, a_draw, allowed) {
+    run_is_admitted(study, b, b_draw, allowed)
   }
 
-  claim if a.initial >= b.initial and a_draw <= b_draw and is_within(study, b, b_draw, allowed) {
-    is_within(study, a, a_draw, allowed)
+  claim if a.initial >= b.initial
+      and a_draw <= b_draw
+      and run_is_admitted(study, b, b_draw, allowed) {
+    run_is_admitted(study, a, a_draw, allowed)
   }
 
   if a.initial <= b.initial and a_draw >= b_draw {
-    more_water_stays_within(study, a, b, a_draw, b_draw, allowed)
+    more_water_stays_admitted(study, a, b, a_draw, b_draw, allowed)
   }
 
   if a.initial >= b.initial and a_draw <= b_draw {
-    more_water_stays_within(study, b, a, b_draw, a_draw, allowed)
+    more_water_stays_admitted(study, b, a, b_draw, a_draw, allowed)
   }
 }
 
@@ -89,7 +95,9 @@ proof fn initial_is_high_enough(study: Study, dam: Dam, allowed: Allowance) {
   claim is_high_enough(dam.initial, study, dam, allowed)
 
   prove every draw in 0..=max_volume {
-    if sustains(study, dam, draw, allowed) { is_within(study, dam, draw, allowed) }
+    if lowest_run_is_admitted(study, dam, draw, allowed) {
+      run_is_admitted(study, dam, draw, allowed)
+    }
   } by {
     compare_runs(study, lowest_run(study, dam, draw), dam, draw, draw, allowed)
   }

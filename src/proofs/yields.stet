@@ -1,7 +1,7 @@
 part of yields
 
 import ../balance { Balance }
-import ../runs { lowest_run, lowest_run_holds, no_shortage_is_within, trace_shows_short_months }
+import ../runs { lowest_run, lowest_run_holds, full_supply_is_admitted, trace_shows_short_months }
 import ../study { full_years_deliver_the_draw }
 import ../tally { is_worst_year, short_years_before_year, worst_year_is_short }
 import ../target_rule {
@@ -19,7 +19,7 @@ proof fn entry_can_be_trusted(
 ) {
   spec lowest = lowest_run(study, dam, draw)
 
-  require target.is_valid(), meets(study, dam, draw, target), rounded <= draw
+  require target.is_valid(), every_run_meets(study, dam, draw, target), rounded <= draw
   require is_worst_year(worst_year, study, lowest, draw, study.years.count)
 
   claim can_promise(study, dam, draw, target) and can_promise(study, dam, rounded, target)
