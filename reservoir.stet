@@ -13,7 +13,7 @@ import ./src/runs {
 import ./src/search { largest_draw }
 import ./src/study { Dam, Storage, Study, full_years_deliver_the_draw }
 import ./src/units { Volume, max_volume }
-import ./src/yearly {
+import ./src/year_totals {
   WaterYear, are_end_to_end, have_same_totals, replay_years, whole_years_deliver_the_draw,
   years_add_up_to_the_trace, years_follow_the_calendar,
 }

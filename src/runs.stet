@@ -6,7 +6,7 @@ import ./reliability { Allowance }
 import ./study { Dam, Study }
 import ./tally { Tally, is_worst_year, run_keeps_limit, short_years_before_year }
 import ./units { Volume }
-import ./yearly { begin_run }
+import ./year_totals { begin_run }
 
 // How many of a run's months are short, before the one at index `month`.
 pub spec fn short_months_before_month(study: Study, dam: Dam, draw: Volume, month: Int) -> Int {

@@ -9,7 +9,7 @@ import ./record { Inflow, Month, is_complete, is_copy_of, is_record_fault, read_
 import ./refusal { Refusal }
 import ./surface { AreaRow, is_area_fault, is_valid_table, read_surface }
 import ./units { CalendarMonth, Volume }
-import ./years { Years, is_valid_year_start, read_year_start }
+import ./year_boundaries { Years, is_valid_year_start, read_year_start }
 
 // What's known about a site.
 pub data Inputs {

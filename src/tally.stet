@@ -4,7 +4,7 @@ part proofs/tally
 
 import ./study { Dam, Study }
 import ./units { Volume }
-import ./yearly { WaterYear, months_of }
+import ./year_totals { WaterYear, months_of }
 
 // The water year with the greatest shortfall, or the earliest listed of those that tie.
 pub data WorstYear {

@@ -7,7 +7,7 @@ import /src/record { Inflow }
 import /src/reliability { Reliability }
 import /src/study { Inputs, Storage, Study }
 import /src/surface { AreaRow }
-import /src/yearly { WaterYear }
+import /src/year_totals { WaterYear }
 import /src/yields { Yield }
 
 // A site as a test describes it. By default demand is even, nothing evaporates, and the record is

@@ -6,7 +6,7 @@ import /src/reliability { Reliability }
 import /src/study { Storage }
 import /src/surface { AreaRow }
 import /src/tally { WorstYear }
-import /src/yearly { WaterYear }
+import /src/year_totals { WaterYear }
 import /src/yields { Yield }
 import ./helpers { Site, full }
 

@@ -1,4 +1,4 @@
-part of yearly
+part of year_totals
 
 import ../study { any_year_covers_the_draw }
 

@@ -1,6 +1,6 @@
-// Runs the record a water year at a time.
+// Runs the record a water year at a time, and adds up what each year asked for and got.
 
-part proofs/yearly
+part proofs/year_totals
 
 import ./balance { Balance }
 import ./study { Dam, Study }

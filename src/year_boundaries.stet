@@ -1,4 +1,4 @@
-// Divides a record into water years.
+// Works out where each water year begins in a record. This needs only the calendar.
 
 import ./refusal { Refusal }
 import ./units { CalendarMonth }
