@@ -1,4 +1,8 @@
 // Picks the worst drought out of a storage trace.
+//
+// If a trace's ends are *joined*, a drought that runs off its end goes on in its first months. So
+// the work here is done in *positions*, which count on through a second copy of the trace. A
+// Drought is for the caller, and holds only indexes.
 
 part proofs/drought
 
@@ -20,15 +24,15 @@ pub data Drought {
   crosses_end: Bool = false,
 }
 
-// Whether a drought that runs off the trace's end goes on in its first months.
-pub spec fn goes_round(trace: [Balance], capacity: Int, is_run_once: Bool) -> Bool {
+// Whether the trace's last month leads back to its first, and every drought in it can refill.
+pub spec fn are_ends_joined(trace: [Balance], capacity: Int, is_run_once: Bool) -> Bool {
   not is_run_once
     and trace.any(month => month.end == capacity)
     and trace[0].start == trace[trace.size - 1].end
 }
 
-// Where one of the drought's months lies, if the trace is followed by itself.
-spec fn Drought.place(self, month: Int, trace: [Balance]) -> Int {
+// Turns the index of one of the drought's months into a position.
+spec fn Drought.position_of(self, month: Int, trace: [Balance]) -> Int {
   if month < @first_month { month + trace.size } else { month }
 }
 
@@ -45,15 +49,16 @@ pub spec fn Drought.fits(self, months: Int) -> Bool {
 }
 
 // Whether the drought's months are what its fields say they are.
-pub spec fn Drought.is_in(self, trace: [Balance], capacity: Int, is_round: Bool) -> Bool {
-  (twice, dry, last) = (trace + trace, @place(@dry_month, trace), @place(@last_month, trace))
+pub spec fn Drought.is_in(self, trace: [Balance], capacity: Int, is_joined: Bool) -> Bool {
+  (twice, dry, last) =
+    (trace + trace, @position_of(@dry_month, trace), @position_of(@last_month, trace))
   @fits(trace.size)
-    and (is_round or not @crosses_end)
+    and (is_joined or not @crosses_end)
     and (if @first_month > 0 { trace[@first_month - 1].end == capacity })
-    and (if @first_month == 0 and is_round { trace[trace.size - 1].end == capacity })
+    and (if @first_month == 0 and is_joined { trace[trace.size - 1].end == capacity })
     and twice[dry].supply < twice[dry].demand
     and @has_refilled == (twice[last].end == capacity)
-    and (@has_refilled or (not is_round and last == trace.size - 1))
+    and (@has_refilled or (not is_joined and last == trace.size - 1))
     and (every at in @first_month..dry { twice[at].supply >= twice[at].demand })
     and (every at in @first_month..last { twice[at].end != capacity })
 }
@@ -64,15 +69,15 @@ spec fn unmet(months: [Balance]) -> Int { months.sum(month => max(month.demand -
 spec fn Drought.shortfall(self, trace: [Balance]) -> Int {
   require @fits(trace.size)
 
-  unmet((trace + trace)[@first_month..=@place(@last_month, trace)])
+  unmet((trace + trace)[@first_month..=@position_of(@last_month, trace)])
 }
 
 // Whether no drought in the trace has more unmet demand than this one, and none that begins earlier
 // in the record has as much.
 pub spec fn Drought.is_worst_in(self, trace: [Balance], capacity: Int, is_run_once: Bool) -> Bool {
-  is_round = goes_round(trace, capacity, is_run_once)
-  @is_in(trace, capacity, is_round) and every other: Drought {
-    if other.is_in(trace, capacity, is_round) { @is_at_least_as_bad_as(other, trace) }
+  is_joined = are_ends_joined(trace, capacity, is_run_once)
+  @is_in(trace, capacity, is_joined) and every other: Drought {
+    if other.is_in(trace, capacity, is_joined) { @is_at_least_as_bad_as(other, trace) }
   }
 }
 
@@ -99,13 +104,28 @@ pub spec fn Drought.is_whole_and_worst(self, trace: [Balance], capacity: Int) ->
     }
 }
 
-// Returns how many of the trace's first months finish a drought that runs off its end.
-fn carried_over(trace: [Balance], capacity: Int, is_run_once: Bool) -> Size {
-  last = trace.last() else return 0
-  if is_run_once or last.end != trace[0].start or last.end == capacity { return 0 }
+// The months from one refill to the next, as positions. It's a drought if it lacks anything.
+data Spell {
+  first: Int,
+  // The first month that's short, if any is.
+  dry: Int,
+  last: Int,
+  // A long drought's shortfalls can add up to more than an Int holds.
+  shortfall: i128,
+}
 
-  first_full = trace.find_where(month => month.end == capacity) else return 0
-  first_full + 1
+// Whether the spell goes on until the reservoir fills, or else until just before `end`.
+spec fn Spell.is_in(self, trace: [Balance], capacity: Int, end: Int) -> Bool {
+  twice = trace + trace
+  0 <= @first <= @dry <= @last < end <= twice.size
+    and (every at in @first..@last { twice[at].end != capacity })
+    and (twice[@last].end == capacity or @last == end - 1)
+    and @shortfall == unmet(twice[@first..=@last])
+    and if @shortfall > 0 {
+      twice[@dry].is_short() and every at in @first..@dry { not twice[at].is_short() }
+    } else {
+      every at in @first..=@last { not twice[at].is_short() }
+    }
 }
 
 // Returns the drought in which the most demand goes unmet. Of those that tie, it's the one whose
@@ -114,72 +134,97 @@ pub fn worst_drought(trace: [Balance], capacity: Int, is_run_once: Bool) -> Drou
   claim (result is none) == trace.all(month => not month.is_short())
   claim if result is some(drought) { drought.is_worst_in(trace, capacity, is_run_once) }
 
-  // The months that are carried over are read last, so `at` counts on past the trace's end.
-  begin = carried_over(trace, capacity, is_run_once)
-  end = begin + trace.size
   spec twice = trace + trace
-  spec is_round = goes_round(trace, capacity, is_run_once)
+  spec is_joined = are_ends_joined(trace, capacity, is_run_once)
 
-  // A long drought's shortfalls can add up to more than an Int holds.
-  var worst: Drought? = none, worst_shortfall: i128 = 0
-  var first_month = begin, dry_month = 0, shortfall: i128 = 0
-  for at in begin..end {
-    // A month adds less than 2^64 to the shortfall, which is why an i128 is enough.
-    invariant begin <= first_month <= at and 0 <= shortfall <= at * (1 << 64)
-    invariant if at == end { first_month == end } else { first_month < trace.size }
-    invariant at == end or first_month == 0 or trace[first_month - 1].end == capacity
-    invariant every i in first_month..at { twice[i].end != capacity }
-    invariant shortfall == 0 or (first_month <= dry_month < at and twice[dry_month].is_short())
-    invariant every i in first_month..(if shortfall == 0 { at } else { dry_month }) {
-      not twice[i].is_short()
-    }
+  // The months that are joined to the last spell are skipped at first, and read in the second copy.
+  begin = count_joined_months(trace, capacity, is_run_once)
+  end = begin + trace.size
 
+  var worst: Drought? = none, worst_shortfall: i128 = 0, first = begin
+  while first < end {
+    decreases end - first
+    invariant begin <= first <= end
+    invariant first == end
+      or (first < trace.size and (first == 0 or trace[first - 1].end == capacity))
+
+    // `worst` is the worst of the droughts that begin before `first`.
     invariant if worst is some(drought) {
-      drought.is_in(trace, capacity, is_round) and worst_shortfall > 0
-    } else {
-      worst_shortfall == 0 and every i in begin..first_month { not twice[i].is_short() }
-    }
-
-    // `worst` is the worst of the droughts that have ended.
-    invariant shortfall == unmet(twice[first_month..at])
-    invariant if worst is some(drought) {
-      drought.first_month < first_month
+      drought.is_in(trace, capacity, is_joined)
+        and drought.first_month < first
         and worst_shortfall == drought.shortfall(trace)
+        and worst_shortfall > 0
         and every other: Drought {
-          if other.is_in(trace, capacity, is_round) and other.first_month < first_month {
+          if other.is_in(trace, capacity, is_joined) and other.first_month < first {
             drought.is_at_least_as_bad_as(other, trace)
           }
         }
+    } else {
+      worst_shortfall == 0 and every at in begin..first { not twice[at].is_short() }
     }
 
-    month = trace[wrap(at, trace.size)]
-    if month.is_short() {
-      if shortfall == 0 { dry_month = at }
-      shortfall += i128(month.demand) - i128(month.supply)
+    spell = read_spell(trace, capacity, first, end)
+    if spell.shortfall > worst_shortfall {
+      (worst, worst_shortfall) = (spell.to_drought(trace, capacity), spell.shortfall)
     }
 
-    has_refilled = month.end == capacity
-    if has_refilled or at == end - 1 {
-      if shortfall > worst_shortfall {
-        worst = Drought {
-          first_month,
-          dry_month: wrap(dry_month, trace.size),
-          last_month: wrap(at, trace.size),
-          has_refilled,
-          crosses_end: at >= trace.size,
-        }
-
-        worst_shortfall = shortfall
-      }
-
-      (first_month, shortfall) = (at + 1, 0)
-    }
+    first = spell.last + 1
   }
 
   worst
 }
 
-// Turns a place in the trace followed by itself into an index.
-fn wrap(place: Int, size: Size) -> Int {
-  if place < size { place } else { place - size }
+// Returns how many of the trace's first months finish a spell that runs off its end.
+fn count_joined_months(trace: [Balance], capacity: Int, is_run_once: Bool) -> Size {
+  last = trace.last() else return 0
+  if is_run_once or last.end != trace[0].start or last.end == capacity { return 0 }
+
+  first_full = trace.find_where(month => month.end == capacity) else return 0
+  first_full + 1
+}
+
+// Reads from the position `first` until the reservoir fills, or until `end`.
+fn read_spell(trace: [Balance], capacity: Int, first: Int, end: Int) -> Spell {
+  require 0 <= first < end <= 2 * trace.size
+  claim result.first == first and result.is_in(trace, capacity, end)
+
+  spec twice = trace + trace
+  var dry = first, shortfall: i128 = 0, at = first
+  loop {
+    decreases end - at
+
+    // A month adds less than 2^64 to the shortfall, which is why an i128 is enough.
+    invariant first <= dry <= at < end and 0 <= shortfall <= at * (1 << 64)
+    invariant shortfall == unmet(twice[first..at])
+    invariant every i in first..at { twice[i].end != capacity }
+    invariant shortfall == 0 or twice[dry].is_short()
+    invariant every i in first..(if shortfall == 0 { at } else { dry }) { not twice[i].is_short() }
+
+    month = trace[index_of(at, trace.size)]
+    if month.is_short() {
+      if shortfall == 0 { dry = at }
+      shortfall += i128(month.demand) - i128(month.supply)
+    }
+
+    if month.end == capacity or at == end - 1 { return Spell { first, dry, last: at, shortfall } }
+    at += 1
+  }
+}
+
+fn Spell.to_drought(self, trace: [Balance], capacity: Int) -> Drought {
+  require 0 <= @first <= @dry <= @last < 2 * trace.size
+
+  last_month = index_of(@last, trace.size)
+  Drought {
+    first_month: index_of(@first, trace.size),
+    dry_month: index_of(@dry, trace.size),
+    last_month,
+    has_refilled: trace[last_month].end == capacity,
+    crosses_end: @last >= trace.size,
+  }
+}
+
+// Turns a position into an index, in a trace of this size.
+fn index_of(position: Int, size: Size) -> Int {
+  if position < size { position } else { position - size }
 }

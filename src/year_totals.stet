@@ -42,8 +42,8 @@ pub spec fn WaterYear.fits_the_calendar(self, study: Study) -> Bool {
     and every at in @first_month + 1..end { not study.begins_year(at) }
 }
 
-// Whether each year begins where the one before it ended, and together they go round the record
-// just once. So every month is in exactly one of them.
+// Whether each year begins where the one before it ended, and together they cover the record just
+// once. So every month is in exactly one of them.
 pub spec fn are_end_to_end(years: [WaterYear], study: Study) -> Bool {
   first = years.first() else return false
   last = years[years.size - 1]

@@ -1,6 +1,6 @@
 // States what each field of a yield table's entry has to be.
 
-import ./drought { Drought, goes_round }
+import ./drought { Drought, are_ends_joined }
 import ./reliability { Reliability }
 import ./runs { lowest_run, short_months_in_run }
 import ./study { Dam, Study }
@@ -29,7 +29,7 @@ pub spec fn is_yield(entry: Yield, study: Study, dam: Dam, target: Reliability) 
 pub spec fn is_critical(drought: Drought, study: Study, dam: Dam, draw: Volume) -> Bool {
   trace = study.trace(dam, draw)
   drought.is_worst_in(trace, dam.capacity, study.is_run_once)
-    and if goes_round(trace, dam.capacity, study.is_run_once) {
+    and if are_ends_joined(trace, dam.capacity, study.is_run_once) {
       drought.is_whole_and_worst(trace, dam.capacity)
     }
 }

@@ -3,7 +3,7 @@
 part proofs/yields
 
 import ./balance { blank_balance }
-import ./drought { Drought, goes_round, worst_drought, worst_is_whole }
+import ./drought { Drought, are_ends_joined, worst_drought, worst_is_whole }
 import ./reliability { Reliability }
 import ./runs { find_lowest_run, run, short_months_in_run }
 import ./search { largest_draw }
@@ -76,7 +76,7 @@ fn critical_drought(study: Study, dam: Dam, too_much: Volume) -> Drought {
   var trace = List.filled(study.months.size, blank_balance)
   study.replay(dam, too_much, edit trace)
   worst = worst_drought(trace, dam.capacity, study.is_run_once) else never
-  proof if goes_round(trace, dam.capacity, study.is_run_once) {
+  proof if are_ends_joined(trace, dam.capacity, study.is_run_once) {
     worst_is_whole(worst, trace, dam.capacity)
   }
 

@@ -136,16 +136,16 @@ fn expect_plain_years(found: Yield, years: [WaterYear]) {
 }
 
 // Whether the trace's last month leads back to its first, as far as droughts go.
-fn is_ring(site: Site, trace: [Balance], capacity: Int) -> Bool {
+fn are_ends_joined(site: Site, trace: [Balance], capacity: Int) -> Bool {
   not site.is_run_once
     and trace[trace.size - 1].end == trace[0].start
     and trace.any(month => month.end == capacity)
 }
 
 // Grows a drought outward from each short month, and on into a copy of the trace at either end if
-// it's a ring. The droughts are listed with their shortfalls, from the worst.
+// its ends are joined. The droughts are listed with their shortfalls, from the worst.
 fn plain_droughts(site: Site, trace: [Balance], capacity: Int) -> List<(Drought, Int)> {
-  beside: List<Balance> = if is_ring(site, trace, capacity) { trace } else { [] }
+  beside: List<Balance> = if are_ends_joined(site, trace, capacity) { trace } else { [] }
   months = beside + trace + beside
   var droughts = List<(Drought, Int)>()
   for at in beside.size..beside.size + trace.size {
@@ -388,7 +388,7 @@ test "the critical drought is the same wherever the record's ends fall" (seed: I
   target = Reliability { met: 10 - rng.below(5), out_of: 10, limit: 1000 }
   found = site.yields([full(capacity)], [target])[0]
   trace = site.trace(full(capacity), found.draw + 1)
-  if not is_ring(site, trace, capacity) { return }
+  if not are_ends_joined(site, trace, capacity) { return }
 
   // Where droughts tie, the ends decide which is earliest.
   droughts = plain_droughts(site, trace, capacity)

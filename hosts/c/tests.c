@@ -130,15 +130,15 @@ static reservoir_Drought worst_drought(const reservoir_Study *study, size_t mont
   reservoir_Balance *trace = checked_trace(study, months, storage, draw);
   bool fills = false;
   for (size_t at = 0; at < months; at++) fills |= trace[at].end == storage.capacity;
-  bool is_ring = !is_run_once && fills && trace[months - 1].end == trace[0].start;
+  bool is_joined = !is_run_once && fills && trace[months - 1].end == trace[0].start;
 
   reservoir_Drought worst = {0};
   int64_t most = 0;
   for (size_t first = 0; first < months; first++) {
-    if (trace[first].start < storage.capacity && (first > 0 || is_ring)) continue;
+    if (trace[first].start < storage.capacity && (first > 0 || is_joined)) continue;
 
     size_t last = first, dry = first;
-    while ((is_ring || last < months - 1) && trace[last % months].end < storage.capacity) last++;
+    while ((is_joined || last < months - 1) && trace[last % months].end < storage.capacity) last++;
 
     int64_t unmet = 0;
     for (size_t at = first; at <= last; at++) {

@@ -1,8 +1,8 @@
 part of drought
 
-// In a trace that goes round, any months with no refill between them lie inside one drought.
+// In a trace whose ends are joined, any months with no refill between them lie inside one drought.
 pub proof fn worst_is_whole(drought: Drought, trace: [Balance], capacity: Int) {
-  require goes_round(trace, capacity, false), drought.is_worst_in(trace, capacity, false)
+  require are_ends_joined(trace, capacity, false), drought.is_worst_in(trace, capacity, false)
   require every at in 1..trace.size { trace[at].start == trace[at - 1].end }
   claim drought.is_whole_and_worst(trace, capacity)
 
@@ -17,7 +17,7 @@ pub proof fn worst_is_whole(drought: Drought, trace: [Balance], capacity: Int) {
     if trace[..first].any(month => month.end == capacity) or trace[trace.size - 1].end == capacity {
       lacks_no_more(drought, trace, capacity, first, last)
     } else {
-      // These months are carried over, so their drought has them in the trace's second copy.
+      // These months are joined to the last drought, which has them in the trace's second copy.
       prove last < trace.size
       lacks_no_more(drought, trace, capacity, first + trace.size, last + trace.size)
     }
@@ -29,7 +29,7 @@ proof fn lacks_no_more(drought: Drought, trace: [Balance], capacity: Int, first:
   spec twice = trace + trace
 
   decreases first + twice.size - last
-  require goes_round(trace, capacity, false), drought.is_worst_in(trace, capacity, false)
+  require are_ends_joined(trace, capacity, false), drought.is_worst_in(trace, capacity, false)
   require 0 <= first <= last < twice.size
   require every at in first..last { twice[at].end != capacity }
   require every at in trace.size - 1..first { twice[at].end != capacity }
@@ -44,8 +44,8 @@ proof fn lacks_no_more(drought: Drought, trace: [Balance], capacity: Int, first:
   } else if twice[first..=last].find_where(month => month.supply < month.demand) is some(dry) {
     spec other = Drought {
       first_month: first,
-      dry_month: wrap(first + dry, trace.size),
-      last_month: wrap(last, trace.size),
+      dry_month: index_of(first + dry, trace.size),
+      last_month: index_of(last, trace.size),
       has_refilled: true,
       crosses_end: last >= trace.size,
     }
