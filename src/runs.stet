@@ -6,7 +6,7 @@ import ./reliability { Allowance }
 import ./study { Dam, Study }
 import ./tally { Tally, is_worst_year, run_keeps_limit, short_years_before_year }
 import ./units { Volume }
-import ./year_totals { begin_run }
+import ./year_totals { WaterYear, begin_run }
 
 // How many of a run's months are short, before the one at index `month`.
 pub spec fn short_months_before_month(study: Study, dam: Dam, draw: Volume, month: Int) -> Int {
@@ -92,12 +92,8 @@ pub fn try_run(study: Study, dam: Dam, draw: Volume, allowed: Allowance) -> Outc
   claim if result is some(outcome) { outcome.is_of(study, dam, draw) }
 
   var progress = begin_run(study, dam, draw), tally = Tally {}
-
-  // The opening is only counted with the last year, but it may be too short by itself.
-  var opening = Tally {}
-  opening.add(progress.opening)
   proof opening_is_part_of_the_run(study, dam, draw, progress.opening)
-  if not allowed.admits(opening) { return none }
+  if is_opening_too_short(progress.opening, allowed) { return none }
 
   for year in 0..study.years.count {
     // The years so far have been run and counted, and are within the allowance.
@@ -114,6 +110,19 @@ pub fn try_run(study: Study, dam: Dam, draw: Volume, allowed: Allowance) -> Outc
 
   proof tally_tells(study, dam, draw, study.years.count, tally, allowed)
   Outcome { end: progress.storage, tally }
+}
+
+// Whether the months before the first water year are beyond the allowance by themselves.
+//
+// This changes no answer, and is only for speed. Those months are tallied with the last year. If
+// only they were short, as when a dam begins low, each draw that's too large would take a whole
+// run.
+fn is_opening_too_short(opening: WaterYear, allowed: Allowance) -> Bool {
+  proved require opening.is_in_range()
+
+  var alone = Tally {}
+  alone.add(opening)
+  not allowed.admits(alone)
 }
 
 // Runs the record once, however many months are short.

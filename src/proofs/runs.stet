@@ -7,7 +7,7 @@ import ../tally {
   short_months_before_year, short_months_lack, short_years_lack, tally_grows, short_months_in_year,
   year_shortfall,
 }
-import ../year_totals { WaterYear, months_of }
+import ../year_totals { months_of }
 
 // A run with more water to start from and a smaller draw never has less in storage, and never has
 // more short months.
