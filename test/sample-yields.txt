@@ -8,3 +8,4 @@
 480000000  100/100   226273127      0  from 2014-11, dry 2018-04, full 2020-09
 480000000   98/100   246748580      3  from 2014-11, dry 2018-01, full 2020-09
 480000000   90/100   347735370     18  from 2009-10, dry 2012-04, full 2021-09
+Record 2009-01 to 2023-12, repeated. Targets count months.

@@ -1,0 +1,7 @@
+#!/bin/sh
+# Runs the library's tests in C.
+. test/helpers.sh
+build tests
+
+check "hosts/c/tests.c passes"
+tests
