@@ -12,7 +12,7 @@ expect_refusal() {
   plan "$@" > output.txt 2> message.txt || status=$?
   expect_equal "$(cat message.txt)" "plan: $message"
   expect_equal "exit code $status" "exit code 1"
-  diff /dev/null output.txt
+  if [ -s output.txt ]; then cat output.txt; exit 1; fi
 }
 
 # ---- Records ----
@@ -38,7 +38,29 @@ check "rows that were lost in a crash, which left zero bytes in their place, are
 { sed 73q "$sample"; head -c 2000 /dev/zero; } > zeroed.csv
 expect_refusal "zeroed.csv: line 74 isn't three whole numbers" zeroed.csv
 
+check "an empty line after the heading is skipped but counted, and a line of one space is refused"
+{ sed 2q "$sample"; printf '\n \n'; sed 1,2d "$sample"; } > spaced.csv
+expect_refusal "spaced.csv: line 4 isn't three whole numbers" spaced.csv
+
+check "an empty line before the heading is refused"
+{ echo; cat "$sample"; } > late.csv
+expect_refusal "late.csv: expected the heading year,month,inflow" late.csv
+
+check "an empty file, and one with only the heading, have no months"
+: > empty.csv
+sed 1q "$sample" > heading.csv
+for record in empty.csv heading.csv; do
+  expect_refusal "refused: the record has no months" $record
+done
+
 # ---- Arguments ----
+
+check "a trace's capacity or draw that's out of range is refused, by month and by year"
+for option in "" --years; do
+  expect_refusal "refused: storages[0] has a capacity that the area table doesn't cover" \
+    $option "$sample" 800000001 1
+  expect_refusal "refused: the draw isn't from 0 to 1000000000000000" $option "$sample" 800000000 -1
+done
 
 check "a water year's month that's out of range is refused"
 for month in 13 0; do
@@ -71,3 +93,10 @@ for options in --limit "--limit 2e7" "--limit 1 --limit 2" "--water-year Novembe
 done
 expect_refusal "$usage" --water-year
 expect_refusal "$usage" "$sample" --years
+
+# ---- Output ----
+
+check "a table that can't be written, as on a full disk, is reported"
+test -c /dev/full
+ln -s /dev/full output.txt
+expect_refusal "output: couldn't be written" "$sample"

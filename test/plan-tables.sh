@@ -132,6 +132,19 @@ for options in "--round 500000 $limited" "$limited --round 500000"; do
   expect_row 90/100 "233745537 233500000 2 1 2017-11 20000000 limit" $options "$sample"
 done
 
+check "every column lines up under its heading, with a mark and a note"
+sample_between 2009,1 2017,12 > to-2017.csv
+plan --water-year 11 --limit 20000000 --round 5000000 to-2017.csv > table.txt
+cat > expected.txt <<'END'
+ capacity   target  yield/year     rounded  short  short years  worst year   shortfall  stopped by  critical drought
+480000000  100/100   226844410   225000000      0            0        none           -       count  from 2014-11, dry 2009-04, full 2013-07, across the record's end
+480000000   98/100   234332518   230000000      2            1     2017-11*   19999998       limit  from 2014-11, dry 2009-03, full 2013-07, across the record's end
+480000000   90/100   234332518   230000000      2            1     2017-11*   19999998       limit  from 2014-11, dry 2009-03, full 2013-07, across the record's end
+* This year goes on in the record's first months.
+Record 2009-01 to 2017-12, repeated. Targets count months. No water year may lack more than 20000000.
+END
+sed 2,7d table.txt | diff expected.txt -
+
 # Checks the last line of the table for a record and its span, with every mix of the options.
 expect_last_lines() {
   for once in "" --once; do for years in "" --years; do for limit in "" 0 1000000000000000; do
