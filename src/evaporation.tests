@@ -1,8 +1,4 @@
-import ./surface { AreaRow, read_surface }
-
-fn surface_of(rows: [(Int, Int)]) -> Surface {
-  read_surface(rows.map(((volume, area)) => AreaRow { volume, area }))
-}
+import /tests/helpers { surface_of }
 
 test "the loss is the depth times the area, which lies on a line between rows" {
   bowl = Evaporation(surface_of([(0, 0), (1000, 500), (5000, 900)]), 200)

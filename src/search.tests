@@ -1,6 +1,5 @@
-import /tests/helpers { Site }
+import /tests/helpers { Site, area_table, dry_spell }
 import ./runs { find_lowest_run }
-import ./surface { AreaRow }
 
 // Returns the largest draw and its short months, for a reservoir that begins full.
 fn search(site: Site, capacity: Volume, allowed: Size) -> (Int, Int)? {
@@ -8,8 +7,6 @@ fn search(site: Site, capacity: Volume, allowed: Size) -> (Int, Int)? {
   best = try largest_draw(study, dam, Allowance { short_periods: allowed })
   (best, run(study, find_lowest_run(study, dam, best), best).tally.short_months)
 }
-
-const dry_spell = Site { inflows: [90, 10, 0, 20, 90, 90] }
 
 test "the firm yield spreads the storage over the dry spell" {
   expect search(dry_spell, 0, 0) == (0, 0)
@@ -23,7 +20,7 @@ test "each short month that's allowed buys a larger draw" {
 }
 
 test "evaporation comes out of the yield" {
-  areas = [AreaRow { volume: 0, area: 50 }, AreaRow { volume: 90, area: 50 }]
+  areas = area_table([(0, 50), (90, 50)])
   expect search(Site { ..dry_spell, areas, evaporation: [100; 12] }, 90, 0) == (35 * 12, 0)
 }
 

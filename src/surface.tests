@@ -1,18 +1,16 @@
-fn table_of(rows: [(Int, Int)]) -> Surface {
-  read_surface(rows.map(((volume, area)) => AreaRow { volume, area }))
-}
+import /tests/helpers { surface_of }
 
 test "a table may have upright walls, and a pool below its outlet" {
-  expect table_of([(0, 50), (100, 50), (300, 80)]).top() == 300
+  expect surface_of([(0, 50), (100, 50), (300, 80)]).top() == 300
 }
 
 test "a table has to begin at empty" {
-  expect table_of([]) fails :no_empty_row
-  expect table_of([(10, 50), (100, 60)]) fails :no_empty_row
+  expect surface_of([]) fails :no_empty_row
+  expect surface_of([(10, 50), (100, 60)]) fails :no_empty_row
 }
 
 test "volumes have to rise, and areas may not fall" {
-  expect table_of([
+  expect surface_of([
     (0, 0),
     (100, 50),
     each((100, 60), (99, 60), (200, 49)),
@@ -21,5 +19,5 @@ test "volumes have to rise, and areas may not fall" {
 
 test "a number that's out of range is refused" {
   row = each((-1, 5), (max_volume + 1, 5), (5, -1), (5, max_area + 1))
-  expect table_of([(0, 0), row]) fails :bad_area_row(1)
+  expect surface_of([(0, 0), row]) fails :bad_area_row(1)
 }

@@ -1,7 +1,6 @@
 import /src/drought { Drought }
 import /src/study { Storage }
-import /src/surface { AreaRow }
-import ./helpers { Site, full, percent }
+import ./helpers { Site, area_table, full, percent }
 
 // Returns the critical drought's first, dry and last months, and whether it refilled.
 fn critical(inflows: [Int], storage: Storage, met: Int = 100) -> (Int, Int, Int, Bool) {
@@ -45,7 +44,7 @@ test "a real dam's critical drought is found to the cubic metre" {
   // The first drought is 2 short at one unit above the yield, and the second only 1. With a little
   // more draw the second, which is longer, would be the worse.
   (capacity, flood) = (480_000_000, 900_000_000)
-  areas = [AreaRow { volume: 0, area: 0 }, AreaRow { volume: capacity, area: 0 }]
+  areas = area_table([(0, 0), (capacity, 0)])
   site = Site { inflows: [0, 0, flood, 80_000_000, 80_000_000, 80_000_002, flood], areas }
   found = site.yields([full(capacity)], [percent(100)])[0]
   expect found.draw == 12 * 240_000_000

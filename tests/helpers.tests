@@ -1,4 +1,4 @@
-// Small sites that the tests share.
+// What the tests share: small sites, and short ways to write their inputs and answers.
 
 import /reservoir
 import /src/balance { Balance, blank_balance }
@@ -6,7 +6,8 @@ import /src/drought { Drought }
 import /src/record { Inflow }
 import /src/reliability { Reliability }
 import /src/study { Inputs, Storage, Study }
-import /src/surface { AreaRow }
+import /src/surface { AreaRow, Surface, read_surface }
+import /src/units { max_volume }
 import /src/year_totals { WaterYear }
 import /src/yields { Yield }
 
@@ -17,7 +18,7 @@ pub data Site {
   first_month: Int = 1,
   shares: [Int; 12] = [1; 12],
   evaporation: [Int; 12] = [0; 12],
-  areas: List<AreaRow> = [AreaRow { volume: 0, area: 0 }, AreaRow { volume: 1000, area: 1000 }],
+  areas: List<AreaRow> = area_table([(0, 0), (1000, 1000)]),
   is_run_once: Bool = true,
   water_year_start: Int? = none,
 }
@@ -56,6 +57,29 @@ pub fn Site.yields(self, storages: [Storage], targets: [Reliability]) -> List<Yi
   reservoir.fill_yield_table(@study(), storages, targets, edit table)
   table
 }
+
+// Makes an area table from pairs of a volume and an area.
+pub fn area_table(rows: [(Int, Int)]) -> List<AreaRow> {
+  rows.map(((volume, area)) => AreaRow { volume, area })
+}
+
+pub fn surface_of(rows: [(Int, Int)]) -> Surface { read_surface(area_table(rows)) }
+
+// It holds the largest volume, and has no area to evaporate from.
+pub const vast_lake = area_table([(0, 0), (max_volume, 0)])
+
+pub const dry_spell = Site { inflows: [90, 10, 0, 20, 90, 90] }
+
+// The 24 months from January 2001, which repeat.
+pub const from_january = Site {
+  inflows: [100, 40] + List.filled(15, 100) + [90, 100, 100, 100, 100, 70, 100],
+  is_run_once: false,
+}
+
+// The same months, with water years that begin in October.
+pub const from_october = Site { ..from_january, water_year_start: 10 }
+
+pub fn once(site: Site) -> Site { Site { ..site, is_run_once: true } }
 
 pub fn percent(met: Int) -> Reliability { Reliability { met, out_of: 100 } }
 

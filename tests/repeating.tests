@@ -4,9 +4,8 @@ import /src/balance { Balance }
 import /src/drought { Drought }
 import /src/reliability { Reliability }
 import /src/study { Storage }
-import /src/surface { AreaRow }
 import /src/units { max_volume }
-import ./helpers { Site, full, percent }
+import ./helpers { Site, full, once, percent, vast_lake }
 
 const wet_winter = Site {
   inflows: [0, 0, 0, 200, 200, 200, 200, 200, 200, 0, 0, 0],
@@ -27,7 +26,7 @@ test "a record that repeats has to be whole years, from any month" {
 
 test "a dry spell that crosses the record's end has to be got through in one go" {
   expect wet_winter.yields([full(120)], [percent(100)])[0].draw == 240
-  expect Site { ..wet_winter, is_run_once: true }.yields([full(120)], [percent(100)])[0].draw == 480
+  expect once(wet_winter).yields([full(120)], [percent(100)])[0].draw == 480
 }
 
 test "a trace shows the lowest run" {
@@ -107,8 +106,7 @@ test "the first run may be the lowest" {
 }
 
 test "a storage that would take trillions of runs to drain promises only the inflow" {
-  areas = [AreaRow { volume: 0, area: 0 }, AreaRow { volume: max_volume, area: 0 }]
-  site = Site { inflows: List.filled(12, 10), areas, is_run_once: false }
+  site = Site { inflows: List.filled(12, 10), areas: vast_lake, is_run_once: false }
   expect site.yields([full(max_volume)], [percent(100)])[0].draw == 120
   expect site.trace(full(max_volume), 120)[0].start == max_volume
 
@@ -117,8 +115,7 @@ test "a storage that would take trillions of runs to drain promises only the inf
 }
 
 test "a long record drains the largest storage too" {
-  areas = [AreaRow { volume: 0, area: 0 }, AreaRow { volume: max_volume, area: 0 }]
-  site = Site { inflows: List.filled(12 * 1000, 10), areas, is_run_once: false }
+  site = Site { inflows: List.filled(12 * 1000, 10), areas: vast_lake, is_run_once: false }
   table = site.yields([full(max_volume)], [percent(100), percent(90)])
   expect table.map(entry => (entry.draw, entry.short_months)) == [(120, 0), (120, 0)]
 }

@@ -3,9 +3,8 @@
 import /src/drought { Drought }
 import /src/reliability { Reliability }
 import /src/study { Storage }
-import /src/surface { AreaRow }
 import /src/tally { WorstYear }
-import ./helpers { Site, full, percent }
+import ./helpers { Site, area_table, full, once, percent }
 
 const sample_file: [u8] = embed "../hosts/c/sample.csv"
 
@@ -20,10 +19,13 @@ fn sample(first_year: Int, last_year: Int) -> Site {
   inflows = rows[month(first_year, 1)..=month(last_year, 12)].map(
     row => row.cut_last(',').1?.to_int() else panic("each row ends in its inflow")
   )
-  areas = [(0, 0), (50, 11), (200, 29), (480, 51), (800, 70)].map(((volume, area)) => AreaRow {
-    volume: volume * 1_000_000,
-    area: area * 1_000_000,
-  })
+  areas = area_table([
+    (0, 0),
+    (50_000_000, 11_000_000),
+    (200_000_000, 29_000_000),
+    (480_000_000, 51_000_000),
+    (800_000_000, 70_000_000),
+  ])
 
   Site {
     inflows,
@@ -59,7 +61,7 @@ test "a drought that the record ends in goes on in its first months" {
 }
 
 test "nothing is joined if the record is run once" {
-  expect yield_and_drought(Site { ..sample(2009, 2017), is_run_once: true }, dam, 100)
+  expect yield_and_drought(once(sample(2009, 2017)), dam, 100)
     == (257_411_283, unfinished(month(2014, 11), month(2017, 12), month(2017, 12)))
 }
 
@@ -104,10 +106,7 @@ test "only a replay's last year joins the record's ends" {
 }
 
 test "no year joins the ends of a record that's run once, or that begins with a water year" {
-  site = each(
-    Site { ..from_november(2017), is_run_once: true },
-    Site { ..from_november(2017), water_year_start: 1 },
-  )
+  site = each(once(from_november(2017)), Site { ..from_november(2017), water_year_start: 1 })
   expect site.years(dam, 237_165_460).all(year => not year.joins_ends)
   expect site.yields([dam], [percent(98)])[0].worst_year?.joins_ends == false
 }

@@ -1,11 +1,8 @@
 import /reservoir
 import /src/reliability { Reliability }
 import /src/study { Storage }
-import /src/surface { AreaRow }
 import /src/units { max_area, max_volume }
-import ./helpers { Site, blank_yield, full, percent }
-
-const dry_spell = Site { inflows: [90, 10, 0, 20, 90, 90] }
+import ./helpers { Site, area_table, blank_yield, dry_spell, full, percent, vast_lake }
 
 test "the table has a row for each storage, in the order given" {
   table = dry_spell.yields([full(90), full(0)], [percent(100), percent(50), percent(80)])
@@ -59,8 +56,7 @@ test "a bad storage is refused before any yield is searched for" {
 
 test "a yield with no limit is refused by its index in the table, and not in its row" {
   // Only the full reservoir can supply the largest draw for a month, which is enough for 50%.
-  areas = [AreaRow { volume: 0, area: 0 }, AreaRow { volume: max_volume, area: 0 }]
-  site = Site { inflows: [0, 0], areas }
+  site = Site { inflows: [0, 0], areas: vast_lake }
   storages = [full(0), full(90), full(max_volume / 10)]
   expect site.yields(storages, [percent(100), percent(50), percent(90)]) fails :unbounded_yield(7)
 }
@@ -78,7 +74,7 @@ test "a refusal leaves the whole table alone" {
 }
 
 test "the largest volumes give exact answers" {
-  areas = [AreaRow { volume: 0, area: 0 }, AreaRow { volume: max_volume, area: max_area }]
+  areas = area_table([(0, 0), (max_volume, max_area)])
   site = Site { inflows: List.filled(24, 0), areas }
   expect site.yields([full(max_volume)], [percent(100)])[0].draw == max_volume / 24 * 12
 

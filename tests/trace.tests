@@ -1,8 +1,7 @@
 import /reservoir
 import /src/balance { Balance, blank_balance }
 import /src/study { Storage }
-import /src/surface { AreaRow }
-import ./helpers { Site, full }
+import ./helpers { Site, area_table, full }
 
 test "a trace follows the calendar from the record's first month" {
   site = Site {
@@ -47,9 +46,7 @@ test "an array of the wrong size is refused, and left alone" {
 }
 
 test "a real dam's evaporation matches one worked out by hand" {
-  areas = [(0, 0), (200_000_000, 29_000_000), (480_000_000, 51_000_000)].map(
-    ((volume, area)) => AreaRow { volume, area }
-  )
+  areas = area_table([(0, 0), (200_000_000, 29_000_000), (480_000_000, 51_000_000)])
   site = Site {
     inflows: [0, 0],
     first_month: 12,

@@ -3,26 +3,15 @@
 import /reservoir
 import /src/reliability { Reliability }
 import /src/study { Storage }
-import /src/surface { AreaRow }
 import /src/tally { WorstYear }
 import /src/units { max_volume }
 import /src/yields { Yield }
-import ./helpers { Site, blank_year, full }
+import ./helpers { Site, blank_year, from_january, from_october, full, once, vast_lake }
 
-// The 24 months from January 2001.
-const from_january = Site {
-  inflows: [100, 40] + List.filled(15, 100) + [90, 100, 100, 100, 100, 70, 100],
-  is_run_once: false,
-}
-
-const from_october = Site { ..from_january, water_year_start: 10 }
-
-// Places in that record.
+// Indexes into the record of from_january and from_october.
 const january_2001 = 0
 const october_2001 = 9
 const october_2002 = 21
-
-fn once(site: Site) -> Site { Site { ..site, is_run_once: true } }
 
 fn count_years(site: Site) -> Int { reservoir.count_water_years(site.study()) }
 
@@ -211,8 +200,7 @@ test "a limit gives a largest draw to a target that had none" {
 }
 
 test "what stops a yield is judged once the storage has drained, however long that takes" {
-  areas = [AreaRow { volume: 0, area: 0 }, AreaRow { volume: max_volume, area: 0 }]
-  site = Site { inflows: List.filled(24, 10), areas, is_run_once: false }
+  site = Site { inflows: List.filled(24, 10), areas: vast_lake, is_run_once: false }
   targets = [years(1, 2), limited(years(1, 2), 11), limited(years(1, 2), 12)]
   expect site.yields([full(max_volume)], targets).map(verdict)
     == [(120, "count"), (120, "both"), (120, "count")]
