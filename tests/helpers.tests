@@ -70,6 +70,11 @@ pub const vast_lake = area_table([(0, 0), (max_volume, 0)])
 
 pub const dry_spell = Site { inflows: [90, 10, 0, 20, 90, 90] }
 
+pub const wet_winter = Site {
+  inflows: [0, 0, 0, 200, 200, 200, 200, 200, 200, 0, 0, 0],
+  is_run_once: false,
+}
+
 // The 24 months from January 2001, which repeat.
 pub const from_january = Site {
   inflows: [100, 40] + List.filled(15, 100) + [90, 100, 100, 100, 100, 70, 100],

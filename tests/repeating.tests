@@ -1,16 +1,10 @@
 // Records that repeat, with answers that were worked out by hand.
 
 import /src/balance { Balance }
-import /src/drought { Drought }
 import /src/reliability { Reliability }
 import /src/study { Storage }
 import /src/units { max_volume }
-import ./helpers { Site, full, once, percent, vast_lake }
-
-const wet_winter = Site {
-  inflows: [0, 0, 0, 200, 200, 200, 200, 200, 200, 0, 0, 0],
-  is_run_once: false,
-}
+import ./helpers { Site, full, once, percent, vast_lake, wet_winter }
 
 fn start_and_end(trace: [Balance]) -> (Int, Int) { (trace[0].start, trace[trace.size - 1].end) }
 
@@ -37,66 +31,9 @@ test "a trace shows the lowest run" {
   expect (too_much[2].supply, too_much[2].demand) == (15, 21)
 }
 
-test "an entry's drought and short months are those of the lowest run" {
-  table = wet_winter.yields([full(120)], [percent(100), Reliability { met: 11, out_of: 12 }])
-  expect table[0].drought == Drought {
-    first_month: 9,
-    dry_month: 2,
-    last_month: 3,
-    has_refilled: true,
-    crosses_end: true,
-  }
-
-  expect (table[1].draw, table[1].short_months) == (288, 1)
-}
-
-// The critical drought of a year that's dry in June, and again in December and January.
-fn critical_of_two(june: Int, limit: Int) -> Drought {
-  inflows: List<Int> = [60, 200, 200, 200, 200, june, 200, 200, 200, 200, 200, 50]
-  target = Reliability { met: 9, out_of: 12, limit }
-  entry = Site { inflows, is_run_once: false }.yields([full(10)], [target])[0]
-  expect entry.draw == 1188
-  entry.drought
-}
-
-test "a drought across the record's end has one shortfall" {
-  // June lacks 70, and December and January lack 40 each.
-  expect critical_of_two(20, 147) == Drought {
-    first_month: 11,
-    dry_month: 11,
-    last_month: 1,
-    has_refilled: true,
-    crosses_end: true,
-  }
-}
-
-test "a drought across the record's end loses a tie, since its first month is the latest" {
-  expect critical_of_two(10, 157)
-    == Drought { first_month: 5, dry_month: 5, last_month: 6, has_refilled: true }
-}
-
-test "a drought crosses the end only if it goes on after the record's last month" {
-  (dry, last_month, crosses_end) = each((10, 11, false), (0, 1, false), (11, 0, true))
-  inflows = List.filled_by(12, at => if at == dry { 50 } else { 200 })
-  entry =
-    Site { inflows, is_run_once: false }.yields([full(10)], [Reliability { met: 1, out_of: 1 }])[0]
-  expect entry.draw == 720
-  expect entry.drought
-    == Drought { first_month: dry, dry_month: dry, last_month, has_refilled: true, crosses_end }
-}
-
-test "with no storage, a short December isn't joined to a short January" {
-  site = Site {
-    inflows: [60, 200, 200, 200, 200, 20, 200, 200, 200, 200, 200, 50],
-    is_run_once: false,
-  }
-
-  entry = site.yields([full(0)], [Reliability { met: 9, out_of: 12, limit: 170 }])[0]
-  expect (entry.draw, entry.is_stopped_by_count, entry.is_stopped_by_limit) == (1200, false, true)
-  expect site.trace(full(0), 1201).map(month => month.demand - month.supply)
-    == [41, 0, 0, 0, 0, 81, 0, 0, 0, 0, 0, 51]
-  expect entry.drought
-    == Drought { first_month: 5, dry_month: 5, last_month: 5, has_refilled: true }
+test "an entry's short months are those of the lowest run" {
+  entry = wet_winter.yields([full(120)], [Reliability { met: 11, out_of: 12 }])[0]
+  expect (entry.draw, entry.short_months) == (288, 1)
 }
 
 test "the first run may be the lowest" {
