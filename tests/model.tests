@@ -47,6 +47,28 @@ fn expect_limit_across_joins(target: Reliability, site: Site, runs: [List<Balanc
   }
 }
 
+// Replays an entry's yield, and one unit more. `runs_at` gives the plain version's runs for a draw.
+fn expect_plain_entry(
+  found: Yield,
+  site: Site,
+  storage: Storage,
+  target: Reliability,
+  runs_at: fn(Int) -> List<List<Balance>>,
+) {
+  at_yield = runs_at(found.draw)
+  expect every_run_meets(target, site, at_yield)
+  expect site.trace(storage, found.draw) == lowest(at_yield)
+  expect found.short_months == short_months(lowest(at_yield))
+  expect_plain_years(found, plain_years(site, lowest(at_yield)))
+  expect_limit_across_joins(target, site, at_yield)
+
+  above_yield = runs_at(found.draw + 1)
+  expect not every_run_meets(target, site, above_yield)
+  expect_plain_stop(found, target, site, above_yield)
+  expect plain_drought(site, lowest(above_yield), storage.capacity) == found.drought
+}
+
+// Finds a small reservoir's yield by trying every draw, and compares the library's entry with it.
 fn expect_plain_search(site: Site, storage: Storage, target: Reliability) {
   losses = plain_losses(site)
 
@@ -63,32 +85,14 @@ fn expect_plain_search(site: Site, storage: Storage, target: Reliability) {
 
   found = site.yields([storage], [target])[0]
   expect found.draw == draw and found.rounded_draw == draw
-  expect found.short_months == short_months(site.trace(storage, draw))
-
-  at_yield = plain_runs(site, losses, storage, draw)
-  expect_plain_years(found, plain_years(site, lowest(at_yield)))
-  expect_limit_across_joins(target, site, at_yield)
-
-  above_yield = plain_runs(site, losses, storage, draw + 1)
-  expect_plain_stop(found, target, site, above_yield)
-  expect plain_drought(site, lowest(above_yield), storage.capacity) == found.drought
+  expect_plain_entry(found, site, storage, target, at => plain_runs(site, losses, storage, at))
 }
 
-// Replays each entry's yield, and one unit more, with the plain version.
+// Replays each entry of a table whose reservoirs are too large to try every draw.
 fn expect_plain_table(site: Site, storages: [Storage], targets: [Reliability]) {
   for at, found in site.yields(storages, targets) {
     (storage, target) = (storages[at / targets.size], targets[at % targets.size])
-    at_yield = large_runs(site, storage, found.draw)
-    expect site.trace(storage, found.draw) == lowest(at_yield)
-    expect every_run_meets(target, site, at_yield)
-      and found.short_months == short_months(lowest(at_yield))
-    expect_plain_years(found, plain_years(site, lowest(at_yield)))
-    expect_limit_across_joins(target, site, at_yield)
-
-    above_yield = large_runs(site, storage, found.draw + 1)
-    expect not every_run_meets(target, site, above_yield)
-    expect_plain_stop(found, target, site, above_yield)
-    expect plain_drought(site, lowest(above_yield), storage.capacity) == found.drought
+    expect_plain_entry(found, site, storage, target, draw => large_runs(site, storage, draw))
   }
 }
 
