@@ -1,5 +1,5 @@
 #!/usr/bin/env python3
-# Puts every byte at every place in a record's rows. The planner may refuse such a file, but if it
+# Puts every byte at every place in a record's rows. plan may refuse such a file, but if it
 # accepts one, its trace has to hold exactly the file's numbers, with nothing else left unread.
 # It also tries the forms that real files come in, and a byte-order mark at every place.
 import re

@@ -144,21 +144,106 @@ static void print_month(const char *before, reservoir_Inflow month) {
   printf("%s%" PRId64 "-%02" PRId64, before, month.year, month.month);
 }
 
+// `yields` has an entry for each target at the first storage, then at the second, and so on.
+typedef struct {
+  reservoir_Reliability targets[COUNT(reliabilities)];
+  reservoir_Yield yields[COUNT(storages) * COUNT(reliabilities)];
+} Table;
+
+static reservoir_Reliability make_target(reservoir_Reliability reliability, Options options) {
+  reliability.counts_years = options.counts_years;
+  reliability.limit = options.limit;
+  reliability.step = options.step;
+  return reliability;
+}
+
+static Table find_yields(const reservoir_Study *study, Options options) {
+  Table table;
+  for (size_t at = 0; at < COUNT(table.targets); at++) {
+    table.targets[at] = make_target(reliabilities[at], options);
+  }
+
+  reservoir_NothingOrRefusal filled = reservoir_fill_yield_table(
+    study, (reservoir_StorageSlice){storages, COUNT(storages)},
+    (reservoir_ReliabilitySlice){table.targets, COUNT(table.targets)},
+    (reservoir_MutableYieldSlice){table.yields, COUNT(table.yields)});
+  if (filled.kind == reservoir_NothingOrRefusal_failed) refuse(&filled.failed);
+  return table;
+}
+
+typedef enum {
+  CAPACITY, TARGET, YIELD, ROUNDED, SHORT_MONTHS, SHORT_YEARS, WORST_YEAR, SHORTFALL, STOPPED_BY,
+} Column;
+
+// Each column is set to the right, and followed by two spaces. The drought comes after them all.
+static const struct {
+  const char *heading;
+  int width;
+} columns[] = {
+  [CAPACITY] = {"capacity", 9},
+  [TARGET] = {"target", 7},
+  [YIELD] = {"yield/year", 10},
+  [ROUNDED] = {"rounded", 10},
+  [SHORT_MONTHS] = {"short", 5},
+  [SHORT_YEARS] = {"short years", 11},
+  [WORST_YEAR] = {"worst year", 10},
+  [SHORTFALL] = {"shortfall", 10},
+  [STOPPED_BY] = {"stopped by", 10},
+};
+
+static bool shows_years(Options options) {
+  return options.counts_years || options.water_year_start.is_some || options.limit.is_some;
+}
+
+static void print_text(Column column, const char *text) {
+  printf("%*s  ", columns[column].width, text);
+}
+
+static void print_number(Column column, int64_t number) {
+  printf("%*" PRId64 "  ", columns[column].width, number);
+}
+
+static void print_heading(Options options) {
+  for (Column column = 0; column < COUNT(columns); column++) {
+    if (column == ROUNDED && !options.step.is_some) continue;
+    if (column >= SHORT_YEARS && !shows_years(options)) continue;
+    print_text(column, columns[column].heading);
+  }
+  puts("critical drought");
+}
+
+static void print_target(reservoir_Reliability target) {
+  char text[sizeof "-9223372036854775808/-9223372036854775808"];
+  snprintf(text, sizeof text, "%" PRId64 "/%" PRId64, target.met, target.out_of);
+  print_text(TARGET, text);
+}
+
 static bool has_joined_year(reservoir_Yield yield) {
   return yield.worst_year.is_some && yield.worst_year.value.joins_ends;
 }
 
 static void print_year_columns(reservoir_Yield yield, reservoir_InflowSlice record) {
-  printf("  %11" PRId64, yield.short_years);
+  print_number(SHORT_YEARS, yield.short_years);
   if (yield.worst_year.is_some) {
-    print_month("     ", record.data[yield.worst_year.value.first_month]);
-    printf("%c %10" PRId64, has_joined_year(yield) ? '*' : ' ', yield.worst_year.value.shortfall);
+    // The month is indented for a year of four digits, and a mark takes the first space after it.
+    printf("%*s", columns[WORST_YEAR].width - (int)strlen("YYYY-MM"), "");
+    print_month("", record.data[yield.worst_year.value.first_month]);
+    fputs(has_joined_year(yield) ? "* " : "  ", stdout);
+    print_number(SHORTFALL, yield.worst_year.value.shortfall);
   } else {
-    printf("  %10s  %10s", "none", "-");
+    print_text(WORST_YEAR, "none");
+    print_text(SHORTFALL, "-");
   }
 
   bool by_count = yield.is_stopped_by_count, by_limit = yield.is_stopped_by_limit;
-  printf("  %10s", by_count && by_limit ? "both" : by_count ? "count" : "limit");
+  print_text(STOPPED_BY, by_count && by_limit ? "both" : by_count ? "count" : "limit");
+}
+
+static void print_drought(reservoir_Drought drought, reservoir_InflowSlice record) {
+  print_month("from ", record.data[drought.first_month]);
+  print_month(", dry ", record.data[drought.dry_month]);
+  print_month(drought.has_refilled ? ", full " : ", not full by ", record.data[drought.last_month]);
+  puts(drought.crosses_end ? ", across the record's end" : "");
 }
 
 // Says what a table's yields rest on, so that a printed one can be told from another.
@@ -173,46 +258,22 @@ static void print_basis(reservoir_InflowSlice record, Options options) {
   putchar('\n');
 }
 
-static void print_yields(const reservoir_Study *study, reservoir_InflowSlice record,
-                         Options options) {
-  reservoir_Reliability targets[COUNT(reliabilities)];
-  for (size_t at = 0; at < COUNT(targets); at++) {
-    targets[at] = reliabilities[at];
-    targets[at].counts_years = options.counts_years;
-    targets[at].limit = options.limit;
-    targets[at].step = options.step;
-  }
+static void print_table(const Table *table, reservoir_InflowSlice record, Options options) {
+  print_heading(options);
 
-  reservoir_Yield table[COUNT(storages) * COUNT(targets)];
-  reservoir_NothingOrRefusal filled = reservoir_fill_yield_table(
-    study, (reservoir_StorageSlice){storages, COUNT(storages)},
-    (reservoir_ReliabilitySlice){targets, COUNT(targets)},
-    (reservoir_MutableYieldSlice){table, COUNT(table)});
-  if (filled.kind == reservoir_NothingOrRefusal_failed) refuse(&filled.failed);
-
-  bool shows_years =
-    options.counts_years || options.water_year_start.is_some || options.limit.is_some;
-  printf(" capacity   target  yield/year%s  short%s  critical drought\n",
-         options.step.is_some ? "     rounded" : "",
-         shows_years ? "  short years  worst year   shortfall  stopped by" : "");
   bool needs_note = false;
-  for (size_t at = 0; at < COUNT(table); at++) {
-    reservoir_Reliability target = targets[at % COUNT(targets)];
-    printf("%9" PRId64 "  %3" PRId64 "/%" PRId64 "  %10" PRId64,
-           storages[at / COUNT(targets)].capacity, target.met, target.out_of, table[at].draw);
-    if (options.step.is_some) printf("  %10" PRId64, table[at].rounded_draw);
-    printf("  %5" PRId64, table[at].short_months);
-    if (shows_years) {
-      print_year_columns(table[at], record);
-      needs_note |= has_joined_year(table[at]);
+  for (size_t at = 0; at < COUNT(table->yields); at++) {
+    reservoir_Yield yield = table->yields[at];
+    print_number(CAPACITY, storages[at / COUNT(table->targets)].capacity);
+    print_target(table->targets[at % COUNT(table->targets)]);
+    print_number(YIELD, yield.draw);
+    if (options.step.is_some) print_number(ROUNDED, yield.rounded_draw);
+    print_number(SHORT_MONTHS, yield.short_months);
+    if (shows_years(options)) {
+      print_year_columns(yield, record);
+      needs_note |= has_joined_year(yield);
     }
-
-    reservoir_Drought drought = table[at].drought;
-    print_month("  from ", record.data[drought.first_month]);
-    print_month(", dry ", record.data[drought.dry_month]);
-    print_month(drought.has_refilled ? ", full " : ", not full by ",
-                record.data[drought.last_month]);
-    puts(drought.crosses_end ? ", across the record's end" : "");
+    print_drought(yield.drought, record);
   }
 
   if (needs_note) puts("* This year goes on in the record's first months.");
@@ -232,10 +293,10 @@ static void print_trace(const reservoir_Study *study, reservoir_InflowSlice reco
   puts("month,start,inflow,demand,supply,evaporation,spill,end");
   for (size_t at = 0; at < record.size; at++) {
     reservoir_Balance month = trace[at];
-    int64_t columns[] = {month.start,       month.inflow, month.demand, month.supply,
+    int64_t volumes[] = {month.start,       month.inflow, month.demand, month.supply,
                          month.evaporation, month.spill,  month.end};
     print_month("", record.data[at]);
-    for (size_t i = 0; i < COUNT(columns); i++) printf(",%" PRId64, columns[i]);
+    for (size_t i = 0; i < COUNT(volumes); i++) printf(",%" PRId64, volumes[i]);
     putchar('\n');
   }
   free(trace);
@@ -290,7 +351,8 @@ int main(int argc, char **argv) {
   if (study.kind == reservoir_StudyOrRefusal_failed) refuse(&study.failed);
 
   if (!wants_trace) {
-    print_yields(&study.ok, inputs.record, options);
+    Table table = find_yields(&study.ok, options);
+    print_table(&table, inputs.record, options);
   } else if (options.counts_years) {
     print_years(&study.ok, inputs.record, capacity, draw);
   } else {
