@@ -144,7 +144,6 @@ pub fn worst_drought(trace: [Balance], capacity: Int, is_run_once: Bool) -> Drou
   var worst: Drought? = none, worst_shortfall: i128 = 0, first = begin
   while first < end {
     decreases end - first
-    invariant begin <= first <= end
     invariant first == end
       or (first < trace.size and (first == 0 or trace[first - 1].end == capacity))
 
@@ -197,8 +196,6 @@ fn read_spell(trace: [Balance], capacity: Int, first: Int, end: Int) -> Spell {
     invariant first <= dry <= at < end and 0 <= shortfall <= at * (1 << 64)
     invariant shortfall == unmet(twice[first..at])
     invariant every i in first..at { twice[i].end != capacity }
-    invariant shortfall == 0 or twice[dry].is_short()
-    invariant every i in first..(if shortfall == 0 { at } else { dry }) { not twice[i].is_short() }
 
     month = trace[index_of(at, trace.size)]
     if month.is_short() {

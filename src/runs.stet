@@ -114,9 +114,8 @@ pub fn try_run(study: Study, dam: Dam, draw: Volume, allowed: Allowance) -> Outc
 
 // Whether the months before the first water year are beyond the allowance by themselves.
 //
-// This changes no answer, and is only for speed. Those months are tallied with the last year. If
-// only they were short, as when a dam begins low, each draw that's too large would take a whole
-// run.
+// This changes no answer, and is only for speed. Those months are tallied with the last year, so a
+// draw that's short only there, as when a dam begins low, would otherwise take a whole run to fail.
 fn is_opening_too_short(opening: WaterYear, allowed: Allowance) -> Bool {
   proved require opening.is_in_range()
 

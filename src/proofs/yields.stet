@@ -31,9 +31,11 @@ proof fn entry_can_be_trusted(
     river_covers_the_draw(study, dam, draw)
   }
 
-  less_can_be_promised(study, dam, draw, draw, target)
-  less_can_be_promised(study, dam, rounded, draw, target)
   worst_year_is_short(study, lowest, draw, worst_year)
+  less_can_be_promised(study, dam, draw, draw, target)
+
+  // The rounded draw is no more than the exact one, so it's safe too.
+  less_can_be_promised(study, dam, rounded, draw, target)
 }
 
 // A record that repeats can't keep up a draw that's more than its inflow.
